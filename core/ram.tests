@@ -1,0 +1,16 @@
+test "a weak frame can still be copied" {
+  var ram = Ram.new(3, 4)
+  ram.page(1).copy_from("data")
+  ram.weaken(1)
+  ram.copy_page(1, 2)
+  expect ram.health_of(1) == :weak and ram.health_of(2) == :sound
+  expect ram.page(2) == "data" and ram.page(0) == [0, 0, 0, 0]
+}
+
+test "a destroyed frame loses its bytes for good, and its neighbors keep theirs" {
+  var ram = Ram.new(3, 1)
+  ram.destroy(1)
+  ram.destroy(1)
+  ram.weaken(1)
+  expect ram.is_broken(1) and ram.bytes == [0, 0xff, 0]
+}
