@@ -1,0 +1,94 @@
+// Tasks, the regions that they map, and their page tables.
+part of hwpoison
+
+// No id is used twice, so a task's status can be read after it has ended.
+pub type TaskId = distinct Int
+
+pub type Status = running | exited
+
+// A task has an entry in `pages` only for a page that it has touched. Its regions are in order of
+// address, and no address is mapped twice in its life.
+type Task {
+  policy: Policy,
+  status: Status = :running,
+  regions: List<Region> = [],
+  next_page: Int = 1,
+  pages: Map<Int, Entry> = Map(),
+}
+
+type Region { first_page: Int, page_count: Int }
+
+type Entry = present(Mapping)
+
+// `link` is this entry's place among the frame's users.
+type Mapping { frame: Frame, link: Link }
+
+pub fn Kernel.spawn(edit self, policy: Policy = Policy {}) -> TaskId {
+  @tasks.push(Task { policy })
+  TaskId(@tasks.size - 1)
+}
+
+pub fn Kernel.exit(edit self, task: TaskId) fails Error {
+  @check_running(task)
+  @end(task, :exited)
+}
+
+pub fn Kernel.status(self, task: TaskId) -> Status fails Error {
+  (@tasks.get(Int(task)) else fail Error.no_such_task).status
+}
+
+// Maps private memory that starts as zeros, and returns its address. A page takes no frame until
+// it's written.
+pub fn Kernel.map_anonymous(edit self, task: TaskId, page_count: Int) -> Int fails Error {
+  @check_running(task)
+  @add_region(task, page_count)
+}
+
+// Returns the frame that the task's page table has for this address, if it has one.
+pub fn Kernel.frame_of(self, task: TaskId, address: Int) -> Frame? {
+  :present(mapping) = try @tasks.get(Int(task))?.pages.get(@page_of(address)) else return none
+  mapping.frame
+}
+
+fn Kernel.task(self, task: TaskId) -> edit Task { @tasks[Int(task)] }
+
+fn Kernel.page_of(self, address: Int) -> Int { address.floor_div(@page_size()) }
+
+fn Kernel.check_running(self, task: TaskId) {
+  if @status(task) is not :running { fail Error.task_ended }
+}
+
+fn Kernel.add_region(edit self, task: TaskId, page_count: Int) -> Int {
+  first_page = @task(task).next_page
+  if not 0 < page_count < Int.max_value() / @page_size() - first_page { fail Error.bad_size }
+  @task(task).regions.push(Region { first_page, page_count })
+
+  // A page is left unmapped after each region, so that running off its end is noticed.
+  @task(task).next_page = first_page + page_count + 1
+  first_page * @page_size()
+}
+
+fn Task.find_region(self, page: Int) -> Size? {
+  at = try Size.of(@regions.partition_point(region => region.first_page <= page) - 1)
+  if @regions[at].has(page) { at } else { none }
+}
+
+fn Region.has(self, page: Int) -> Bool { @first_page <= page < @first_page + @page_count }
+
+fn Kernel.end(edit self, task: TaskId, status: Status) {
+  ended = replace(edit @task(task), Task { policy: Policy {}, status })
+  for _, entry in ended.pages { @release_entry(entry) }
+}
+
+// Points a page table at a frame, and the frame back at the page table.
+fn Kernel.connect(edit self, user: User, frame: Frame) {
+  link = @users.push(Int(frame), user)
+  @task(user.task).pages[user.page] = :present(Mapping { frame, link })
+}
+
+// Gives up what an entry held, once it's out of its page table.
+fn Kernel.release_entry(edit self, entry: Entry) {
+  :present(mapping) = entry else return
+  @users.remove(Int(mapping.frame), mapping.link)
+  @release(mapping.frame)
+}
