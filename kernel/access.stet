@@ -71,9 +71,25 @@ fn Kernel.frame_to_read(edit self, user: User) -> Frame? {
 }
 
 fn Kernel.frame_to_write(edit self, user: User) -> Frame {
-  if @frame_to_read(user) is some(frame) { return frame }
+  match @task(user.task).pages.get(user.page) {
+    some(:present(mapping)) if @users.is_alone(mapping.link) => mapping.frame
+    some(:present(mapping)) => {
+      frame = @new_private_frame(user)
+      @ram.copy_page(mapping.frame, frame)
+      frame
+    }
+    none => {
+      frame = @new_private_frame(user)
+      @ram.page(frame).fill(0)
+      frame
+    }
+  }
+}
+
+// Gives a task a frame of its own in place of whatever it had. The caller has to fill it.
+fn Kernel.new_private_frame(edit self, user: User) -> Frame {
   frame = @allocate(:anonymous) else fail Error.out_of_memory
-  @ram.page(frame).fill(0)
+  @disconnect(user)
   @connect(user, frame)
   frame
 }

@@ -28,6 +28,22 @@ pub fn Kernel.spawn(edit self, policy: Policy = Policy {}) -> TaskId {
   TaskId(@tasks.size - 1)
 }
 
+// The child has its parent's policy and addresses. They share each page until one of them writes
+// it.
+pub fn Kernel.fork(edit self, parent: TaskId) -> TaskId fails Error {
+  @check_running(parent)
+  child = TaskId(@tasks.size)
+  var copied = copy @task(parent)
+  for page, edit entry in copied.pages {
+    if edit entry is :present(mapping) {
+      mapping.link = @users.push(Int(mapping.frame), User { task: child, page })
+    }
+  }
+
+  @tasks.push(copied)
+  child
+}
+
 pub fn Kernel.exit(edit self, task: TaskId) fails Error {
   @check_running(task)
   @end(task, :exited)
@@ -42,6 +58,26 @@ pub fn Kernel.status(self, task: TaskId) -> Status fails Error {
 pub fn Kernel.map_anonymous(edit self, task: TaskId, page_count: Int) -> Int fails Error {
   @check_running(task)
   @add_region(task, page_count)
+}
+
+// Removes the region that starts at this address.
+pub fn Kernel.unmap(edit self, task: TaskId, address: Int) fails Error {
+  @check_running(task)
+  at = @task(task).find_region(@page_of(address)) else fail Error.bad_address
+  region = @task(task).regions[at]
+  if address != region.first_page * @page_size() { fail Error.bad_address }
+  _ = @task(task).regions.remove(at)
+
+  // Either the region or the page table may be far larger than the other, so walk the smaller.
+  if region.page_count <= @task(task).pages.size {
+    for page in region.first_page..region.first_page + region.page_count {
+      @disconnect(User { task, page })
+    }
+  } else {
+    for page in @task(task).pages.keys() {
+      if region.has(page) { @disconnect(User { task, page }) }
+    }
+  }
 }
 
 // Returns the frame that the task's page table has for this address, if it has one.
@@ -86,9 +122,13 @@ fn Kernel.connect(edit self, user: User, frame: Frame) {
   @task(user.task).pages[user.page] = :present(Mapping { frame, link })
 }
 
+fn Kernel.disconnect(edit self, user: User) {
+  if @task(user.task).pages.swap_remove(user.page) is some(entry) { @release_entry(entry) }
+}
+
 // Gives up what an entry held, once it's out of its page table.
 fn Kernel.release_entry(edit self, entry: Entry) {
   :present(mapping) = entry else return
   @users.remove(Int(mapping.frame), mapping.link)
-  @release(mapping.frame)
+  if @users.is_empty(Int(mapping.frame)) { @release(mapping.frame) }
 }

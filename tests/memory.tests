@@ -48,3 +48,37 @@ test "a bad size or task is refused" {
   expect kernel.map_anonymous(task, each(-1, 0, 1 << 51, Int.max_value())) fails :bad_size
   expect kernel.map_anonymous(task + 1, 1) fails :no_such_task
 }
+
+test "a fork shares its parent's page until one of them writes it" {
+  var kernel = Kernel.new(2, page_size: 4)
+  parent = kernel.spawn()
+  heap = kernel.map_anonymous(parent, 1)
+  kernel.write(parent, heap, "same")
+  child = kernel.fork(parent)
+  expect kernel.frame_of(child, heap) == kernel.frame_of(parent, heap)
+
+  (writer, other) = each((parent, child), (child, parent))
+  kernel.write(writer, heap, "g")
+  expect kernel.read(writer, heap, 4) == "game" and kernel.read(other, heap, 4) == "same"
+
+  // The other is now the page's only user, so it needs no copy.
+  kernel.write(other, heap, "n")
+  expect kernel.read(other, heap, 4) == "name"
+}
+
+test "a frame is freed when its last user unmaps it" {
+  var kernel = Kernel.new(2)
+  parent = kernel.spawn()
+  heap = kernel.map_anonymous(parent, each(1, 1 << 40))
+  stack = kernel.map_anonymous(parent, 1)
+  kernel.write(parent, heap, "a")
+  kernel.write(parent, stack, "b")
+  child = kernel.fork(parent)
+
+  expect kernel.unmap(parent, heap + 1) fails :bad_address
+  kernel.unmap(parent, heap)
+  expect kernel.read(parent, heap, 1) fails :bad_address
+  expect kernel.free_frames() == 0 and kernel.read(child, heap, 1) == "a"
+  kernel.unmap(child, heap)
+  expect kernel.free_frames() == 1 and kernel.read(child, stack, 1) == "b"
+}
