@@ -10,13 +10,16 @@ import ./core/frames { Frames }
 import ./core/policy
 import ./core/ram { Ram }
 
-part kernel/access, kernel/allocation, kernel/tasks
+part kernel/access, kernel/allocation, kernel/incidents, kernel/recovery, kernel/tasks
 
 pub type Harm = policy.Harm
 
 pub type Frame = frames.Frame
 pub type FrameCount = frames.FrameCount
 pub type PageSize = ram.PageSize
+pub type Damage = policy.Damage
+pub type Contents = policy.Contents
+pub type Decision = policy.Decision
 pub type Policy = policy.Policy
 pub type Timing = policy.Timing
 
@@ -26,22 +29,37 @@ pub type Kernel {
   owners: List<Owner>,  // For each frame, what it's used for.
   users: Chains<User>,  // For each frame, the reverse links to the page tables that point at it.
   tasks: List<Task> = [],
+  pub readonly incidents: List<Incident> = [],
+  pub readonly is_halted: Bool = false,
 }
 
-type Owner = nobody | anonymous
+type Owner = nobody | kernel | anonymous
 
 type User { task: TaskId, page: Int }
 
-pub type Error = no_such_task | task_ended | bad_address | bad_size | out_of_memory
+pub type Error =
+  | data_lost(IncidentId)  // The task touched a lost page, and has been warned or ended.
+  | out_of_memory
+  | halted
+  | task_ended
+  | no_such_task
+  | no_such_frame
+  | not_a_kernel_frame
+  | bad_address
+  | bad_size
 
 Error is Shown {
   fn text(self) -> Text {
     match self {
-      :no_such_task => "there's no such task"
+      :data_lost(id) => "the page was lost in incident #{id}"
+      :out_of_memory => "no frame is free, and no clean page can be evicted"
+      :halted => "the machine has halted"
       :task_ended => "the task has ended"
+      :no_such_task => "there's no such task"
+      :no_such_frame => "there's no such frame"
+      :not_a_kernel_frame => "the kernel isn't holding that frame"
       :bad_address => "those addresses aren't mapped"
       :bad_size => "that size doesn't fit"
-      :out_of_memory => "no frame is free, and no clean page can be evicted"
     }
   }
 }
@@ -63,3 +81,9 @@ pub fn Kernel.total_frames(self) -> Size { @frames.total() }
 pub fn Kernel.usable_frames(self) -> Size { @frames.usable }
 
 pub fn Kernel.free_frames(self) -> Size { @frames.free_count() }
+
+pub fn Kernel.is_retired(self, frame: Frame) -> Bool { @frames.is_retired(frame) }
+
+fn Kernel.check_up(self) {
+  if @is_halted { fail Error.halted }
+}

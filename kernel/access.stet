@@ -67,6 +67,7 @@ fn Kernel.region_of(self, user: User) -> Region {
 fn Kernel.frame_to_read(edit self, user: User) -> Frame? {
   match try @task(user.task).pages.get(user.page) {
     :present(mapping) => mapping.frame
+    :lost(id) => fail @signal_touch(user.task, id)
   }
 }
 
@@ -78,6 +79,7 @@ fn Kernel.frame_to_write(edit self, user: User) -> Frame {
       @ram.copy_page(mapping.frame, frame)
       frame
     }
+    some(:lost(id)) => fail @signal_touch(user.task, id)
     none => {
       frame = @new_private_frame(user)
       @ram.page(frame).fill(0)

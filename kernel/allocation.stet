@@ -1,6 +1,18 @@
 // Handing out frames and taking them back.
 part of hwpoison
 
+// Takes a frame for the kernel's own use. It can't be moved, and losing it halts the machine.
+pub fn Kernel.allocate_kernel_frame(edit self) -> Frame fails Error {
+  @check_up()
+  @allocate(:kernel) else fail Error.out_of_memory
+}
+
+pub fn Kernel.free_kernel_frame(edit self, frame: Frame) fails Error {
+  @check_frame(frame)
+  if @owners[Int(frame)] is not :kernel { fail Error.not_a_kernel_frame }
+  @release(frame)
+}
+
 // The frame still holds whatever its last owner left in it.
 fn Kernel.allocate(edit self, owner: Owner) -> Frame? {
   frame = try @frames.allocate()
@@ -13,4 +25,11 @@ fn Kernel.release(edit self, frame: Frame) {
 
   @owners[Int(frame)] = :nobody
   @frames.release(frame)
+}
+
+fn Kernel.retire(edit self, frame: Frame) {
+  require @users.is_empty(Int(frame))
+
+  @owners[Int(frame)] = :nobody
+  @frames.retire(frame)
 }

@@ -4,7 +4,10 @@ part of hwpoison
 // No id is used twice, so a task's status can be read after it has ended.
 pub type TaskId = distinct Int
 
-pub type Status = running | exited
+pub type Status = running | exited | killed(IncidentId) | halted(IncidentId)
+
+// Tells a task that the page at this address is lost, before the task has touched it.
+pub data Signal { incident: IncidentId, address: Int }
 
 // A task has an entry in `pages` only for a page that it has touched. Its regions are in order of
 // address, and no address is mapped twice in its life.
@@ -14,16 +17,18 @@ type Task {
   regions: List<Region> = [],
   next_page: Int = 1,
   pages: Map<Int, Entry> = Map(),
+  signals: List<Signal> = [],
 }
 
 type Region { first_page: Int, page_count: Int }
 
-type Entry = present(Mapping)
+type Entry = present(Mapping) | lost(IncidentId)
 
 // `link` is this entry's place among the frame's users.
 type Mapping { frame: Frame, link: Link }
 
-pub fn Kernel.spawn(edit self, policy: Policy = Policy {}) -> TaskId {
+pub fn Kernel.spawn(edit self, policy: Policy = Policy {}) -> TaskId fails Error {
+  @check_up()
   @tasks.push(Task { policy })
   TaskId(@tasks.size - 1)
 }
@@ -33,7 +38,7 @@ pub fn Kernel.spawn(edit self, policy: Policy = Policy {}) -> TaskId {
 pub fn Kernel.fork(edit self, parent: TaskId) -> TaskId fails Error {
   @check_running(parent)
   child = TaskId(@tasks.size)
-  var copied = copy @task(parent)
+  var copied = Task { ..@task(parent), signals: [] }
   for page, edit entry in copied.pages {
     if edit entry is :present(mapping) {
       mapping.link = @users.push(Int(mapping.frame), User { task: child, page })
@@ -51,6 +56,18 @@ pub fn Kernel.exit(edit self, task: TaskId) fails Error {
 
 pub fn Kernel.status(self, task: TaskId) -> Status fails Error {
   (@tasks.get(Int(task)) else fail Error.no_such_task).status
+}
+
+pub fn Kernel.set_policy(edit self, task: TaskId, policy: Policy) fails Error {
+  @check_running(task)
+  @task(task).policy = policy
+}
+
+// Returns the immediate signals that a task has caught since the last call, oldest first. A signal
+// on a touch isn't among them, since it arrives as the access's `data_lost` failure.
+pub fn Kernel.take_signals(edit self, task: TaskId) -> List<Signal> fails Error {
+  @check_running(task)
+  replace(edit @task(task).signals, [])
 }
 
 // Maps private memory that starts as zeros, and returns its address. A page takes no frame until
@@ -91,6 +108,7 @@ fn Kernel.task(self, task: TaskId) -> edit Task { @tasks[Int(task)] }
 fn Kernel.page_of(self, address: Int) -> Int { address.floor_div(@page_size()) }
 
 fn Kernel.check_running(self, task: TaskId) {
+  @check_up()
   if @status(task) is not :running { fail Error.task_ended }
 }
 
@@ -112,7 +130,8 @@ fn Task.find_region(self, page: Int) -> Size? {
 fn Region.has(self, page: Int) -> Bool { @first_page <= page < @first_page + @page_count }
 
 fn Kernel.end(edit self, task: TaskId, status: Status) {
-  ended = replace(edit @task(task), Task { policy: Policy {}, status })
+  policy = @task(task).policy
+  ended = replace(edit @task(task), Task { policy, status })
   for _, entry in ended.pages { @release_entry(entry) }
 }
 

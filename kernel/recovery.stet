@@ -1,0 +1,89 @@
+// Injecting errors, and recovering from them.
+part of hwpoison
+
+// Destroys a frame's contents and reports it to the kernel, as a machine check does. Returns the
+// record as it stands when recovery ends.
+pub fn Kernel.inject_failure(edit self, frame: Frame) -> Incident fails Error {
+  @check_frame(frame)
+  @ram.destroy(frame)
+  id = @recover(frame)
+  @incidents[Int(id)]
+}
+
+fn Kernel.check_frame(self, frame: Frame) {
+  @check_up()
+  if Int(frame) >= @total_frames() { fail Error.no_such_frame }
+}
+
+fn Kernel.contents_of(self, frame: Frame) -> Contents {
+  match @owners[Int(frame)] {
+    :nobody => if @frames.is_retired(frame) { :retired } else { :unused }
+    :anonymous => :anonymous
+    :kernel => :kernel
+  }
+}
+
+fn Kernel.recover(edit self, frame: Frame) -> IncidentId {
+  id = @record(frame, @contents_of(frame))
+  decision = @incidents[Int(id)].decision
+  match decision {
+    :ignore | :retire | :watch => {}
+    :reload | :drop | :migrate => panic("no page can be moved yet")
+    :signal => @lose(frame, id)
+    :halt => @halt(id)
+  }
+
+  if decision.retires_frame { @retire(frame) }
+  id
+}
+
+// Follows a frame's reverse links, takes it out of each page table, and returns those users.
+fn Kernel.unmap_users(edit self, frame: Frame) -> List<User> {
+  var users = List<User>()
+  while @users.pop(Int(frame)) is some(user) {
+    @task(user.task).pages.swap_remove(user.page)
+    users.push(user)
+  }
+
+  users
+}
+
+fn Kernel.lose(edit self, frame: Frame, id: IncidentId) {
+  // Every user is cut off before any is ended, or the last to end would free the frame.
+  users = @unmap_users(frame)
+  @incidents[Int(id)].mappings = users.size
+  for user in users { @task(user.task).pages[user.page] = :lost(id) }
+
+  for user in users {
+    harm = @task(user.task).policy.harm_at_loss()
+    if harm is :warned {
+      @task(user.task).signals.push(Signal { incident: id, address: user.page * @page_size() })
+    }
+
+    @inflict(harm, user.task, id)
+  }
+}
+
+// Signals a task that has touched a lost page, and returns the error for its access.
+fn Kernel.signal_touch(edit self, task: TaskId, id: IncidentId) -> Error {
+  @inflict(@task(task).policy.harm_of_signal(), task, id)
+  :data_lost(id)
+}
+
+// Only this ends a task for an incident, so the record can't leave one out.
+fn Kernel.inflict(edit self, harm: Harm, task: TaskId, id: IncidentId) {
+  @incidents[Int(id)].victims[task] = harm
+  match harm {
+    :deferred | :warned => {}
+    :ended => @end(task, :killed(id))
+    :halted => @task(task).status = :halted(id)
+  }
+}
+
+// This is the one case that visits every task, since every task suffers.
+fn Kernel.halt(edit self, id: IncidentId) {
+  @is_halted = true
+  for number in 0..@tasks.size {
+    if @tasks[number].status is :running { @inflict(:halted, TaskId(number), id) }
+  }
+}

@@ -1,0 +1,17 @@
+import hwpoison { Frame, Kernel, Policy, TaskId }
+
+pub const dies_at_once = Policy { timing: :immediate }
+pub const warned_at_once = Policy { timing: :immediate, catches_signal: true }
+pub const warned_on_touch = Policy { catches_signal: true }
+
+pub fn frame_at(kernel: Kernel, task: TaskId, address: Int) -> Frame {
+  kernel.frame_of(task, address) else panic("the test has touched that page")
+}
+
+// Returns a new task, and the address of a page in which it has written "data".
+pub fn task_with_data(edit kernel: Kernel, policy: Policy = Policy {}) -> (TaskId, Int) {
+  task = kernel.spawn(policy)
+  heap = kernel.map_anonymous(task, 1)
+  kernel.write(task, heap, "data")
+  (task, heap)
+}
