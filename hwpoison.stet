@@ -10,7 +10,7 @@ import ./core/frames { Frames }
 import ./core/policy
 import ./core/ram { Ram }
 
-part kernel/access, kernel/allocation, kernel/incidents, kernel/recovery, kernel/tasks
+part kernel/access, kernel/allocation, kernel/files, kernel/incidents, kernel/recovery, kernel/tasks
 
 pub type Harm = policy.Harm
 
@@ -28,12 +28,14 @@ pub type Kernel {
   frames: Frames,
   owners: List<Owner>,  // For each frame, what it's used for.
   users: Chains<User>,  // For each frame, the reverse links to the page tables that point at it.
+  evictable: Chains<FilePage>,  // A single chain, of the clean pages, oldest first.
   tasks: List<Task> = [],
+  files: List<File> = [],
   pub readonly incidents: List<Incident> = [],
   pub readonly is_halted: Bool = false,
 }
 
-type Owner = nobody | kernel | anonymous
+type Owner = nobody | kernel | anonymous | file(FilePage)
 
 type User { task: TaskId, page: Int }
 
@@ -43,6 +45,7 @@ pub type Error =
   | halted
   | task_ended
   | no_such_task
+  | no_such_file
   | no_such_frame
   | not_a_kernel_frame
   | bad_address
@@ -56,6 +59,7 @@ Error is Shown {
       :halted => "the machine has halted"
       :task_ended => "the task has ended"
       :no_such_task => "there's no such task"
+      :no_such_file => "there's no such file"
       :no_such_frame => "there's no such frame"
       :not_a_kernel_frame => "the kernel isn't holding that frame"
       :bad_address => "those addresses aren't mapped"
@@ -70,6 +74,7 @@ pub fn Kernel.new(frame_count: FrameCount, page_size: PageSize = 4096) -> Kernel
     frames: Frames.new(frame_count),
     owners: List.filled(frame_count, Owner.nobody),
     users: Chains<User>.new(frame_count, User { task: 0, page: 0 }),
+    evictable: Chains<FilePage>.new(1, FilePage { file: 0, index: 0 }),
   }
 }
 

@@ -3,7 +3,7 @@ part of hwpoison
 
 // Returns bytes from a task's memory. They may cross pages, but not leave their region.
 pub fn Kernel.read(edit self, task: TaskId, address: Int, size: Size) -> List<u8> fails Error {
-  @check_access(task, address, size)
+  _ = @region_for(task, address, size)
   var bytes = List.filled(size, u8(0))
   @read_into(task, address, edit bytes)
   bytes
@@ -11,14 +11,14 @@ pub fn Kernel.read(edit self, task: TaskId, address: Int, size: Size) -> List<u8
 
 // The same as `read`, without allocating. If a page fails, the buffer has the pages before it.
 pub fn Kernel.read_into(edit self, task: TaskId, address: Int, edit buffer: [u8]) fails Error {
-  @check_access(task, address, buffer.size)
+  region = @region_for(task, address, buffer.size)
   var done = 0
   while done < buffer.size {
     decreases buffer.size - done
 
     piece = @piece_at(address + done, buffer.size - done)
     edit target = buffer[done..done + piece.size]
-    if @frame_to_read(User { task, page: piece.page }) is some(frame) {
+    if @frame_to_read(User { task, page: piece.page }, region) is some(frame) {
       target.copy_from(@ram.page(frame)[piece.offset..piece.offset + piece.size])
     } else {
       target.fill(0)
@@ -30,13 +30,13 @@ pub fn Kernel.read_into(edit self, task: TaskId, address: Int, edit buffer: [u8]
 
 // If a page fails, the pages before it stay written, as they would on a real machine.
 pub fn Kernel.write(edit self, task: TaskId, address: Int, bytes: [u8]) fails Error {
-  @check_access(task, address, bytes.size)
+  region = @region_for(task, address, bytes.size)
   var done = 0
   while done < bytes.size {
     decreases bytes.size - done
 
     piece = @piece_at(address + done, bytes.size - done)
-    frame = @frame_to_write(User { task, page: piece.page })
+    frame = @frame_to_write(User { task, page: piece.page }, region)
     @ram.page(frame)[piece.offset..piece.offset + piece.size]
       .copy_from(bytes[done..done + piece.size])
     done += piece.size
@@ -51,41 +51,87 @@ fn Kernel.piece_at(self, address: Int, most: Size) -> Piece {
   Piece { page: address / @page_size(), offset, size: min(most, @page_size() - offset) }
 }
 
-fn Kernel.check_access(self, task: TaskId, address: Int, size: Size) {
+// Returns the region that holds the whole of an access.
+fn Kernel.region_for(self, task: TaskId, address: Int, size: Size) -> Region {
   @check_running(task)
-  region = @region_of(User { task, page: @page_of(address) })
+  at = @task(task).find_region(@page_of(address)) else fail Error.bad_address
+  region = @task(task).regions[at]
   end = (region.first_page + region.page_count) * @page_size()
   if size > end - address { fail Error.bad_address }
+  region
 }
 
-fn Kernel.region_of(self, user: User) -> Region {
-  at = @task(user.task).find_region(user.page) else fail Error.bad_address
-  @task(user.task).regions[at]
+// What a task finds at one of its pages.
+type View =
+  | mapped(Mapping)
+  | unwritten       // Anonymous memory that has no frame, and reads as zeros.
+  | file(FilePage)  // A file's page that isn't in this page table, though it may be in the cache.
+  | lost(IncidentId)
+
+fn Kernel.view(self, user: User, region: Region) -> View {
+  match @task(user.task).pages.get(user.page) {
+    some(:present(mapping)) => :mapped(mapping)
+    some(:lost(id)) => :lost(id)
+    none => if region.file_page(user.page) is some(page) { :file(page) } else { :unwritten }
+  }
 }
 
-// Returns none for anonymous memory that has never been written, which reads as zeros.
-fn Kernel.frame_to_read(edit self, user: User) -> Frame? {
-  match try @task(user.task).pages.get(user.page) {
-    :present(mapping) => mapping.frame
+// Returns none for a page that reads as zeros.
+fn Kernel.frame_to_read(edit self, user: User, region: Region) -> Frame? {
+  match @view(user, region) {
+    :mapped(mapping) => mapping.frame
+    :unwritten => none
+    :file(page) => @map_cached(user, page)
     :lost(id) => fail @signal_touch(user.task, id)
   }
 }
 
-fn Kernel.frame_to_write(edit self, user: User) -> Frame {
-  match @task(user.task).pages.get(user.page) {
-    some(:present(mapping)) if @users.is_alone(mapping.link) => mapping.frame
-    some(:present(mapping)) => {
-      frame = @new_private_frame(user)
-      @ram.copy_page(mapping.frame, frame)
-      frame
+fn Kernel.frame_to_write(edit self, user: User, region: Region) -> Frame {
+  match @view(user, region) {
+    :mapped(mapping) => match @owners[Int(mapping.frame)] {
+      :anonymous if @users.is_alone(mapping.link) => mapping.frame
+      :anonymous => {
+        frame = @new_private_frame(user)
+        @ram.copy_page(mapping.frame, frame)
+        frame
+      }
+      :file(page) if region.is_shared() => @make_dirty(page, mapping.frame)
+      :file(page) => @copy_file_page(user, page)
+      :nobody | :kernel => panic("no task maps such a frame")
     }
-    some(:lost(id)) => fail @signal_touch(user.task, id)
-    none => {
+    :unwritten => {
       frame = @new_private_frame(user)
       @ram.page(frame).fill(0)
       frame
     }
+    :file(page) if region.is_shared() => @make_dirty(page, @map_cached(user, page))
+    :file(page) => @copy_file_page(user, page)
+    :lost(id) => fail @signal_touch(user.task, id)
   }
+}
+
+fn Kernel.map_cached(edit self, user: User, page: FilePage) -> Frame {
+  frame = @cache(page)
+  @connect(user, frame)
+  frame
+}
+
+fn Kernel.make_dirty(edit self, page: FilePage, frame: Frame) -> Frame {
+  @set_block(page, :dirty(frame))
+  frame
+}
+
+fn Kernel.copy_file_page(edit self, user: User, page: FilePage) -> Frame {
+  frame = @new_private_frame(user)
+
+  // The page is looked up only now, because getting that frame may have evicted it.
+  if @cached_frame(page) is some(cached) {
+    @ram.copy_page(cached, frame)
+  } else {
+    @read_disk(page, frame)
+  }
+
+  frame
 }
 
 // Gives a task a frame of its own in place of whatever it had. The caller has to fill it.

@@ -13,11 +13,19 @@ pub fn Kernel.free_kernel_frame(edit self, frame: Frame) fails Error {
   @release(frame)
 }
 
-// The frame still holds whatever its last owner left in it.
+// May evict a clean page to make room. The frame still holds whatever its last owner left in it.
 fn Kernel.allocate(edit self, owner: Owner) -> Frame? {
+  if @frames.free_count() == 0 { @evict(try @evictable.first(0)) }
   frame = try @frames.allocate()
   @owners[Int(frame)] = owner
   frame
+}
+
+fn Kernel.evict(edit self, page: FilePage) {
+  :clean(frame, _) = @block(page) else panic("only clean pages are in the eviction queue")
+  _ = @unmap_users(frame)
+  @set_block(page, :on_disk)
+  @release(frame)
 }
 
 fn Kernel.release(edit self, frame: Frame) {

@@ -20,6 +20,7 @@ fn Kernel.contents_of(self, frame: Frame) -> Contents {
     :nobody => if @frames.is_retired(frame) { :retired } else { :unused }
     :anonymous => :anonymous
     :kernel => :kernel
+    :file(_) => panic("a file's page can't be recovered yet")
   }
 }
 
@@ -35,17 +36,6 @@ fn Kernel.recover(edit self, frame: Frame) -> IncidentId {
 
   if decision.retires_frame { @retire(frame) }
   id
-}
-
-// Follows a frame's reverse links, takes it out of each page table, and returns those users.
-fn Kernel.unmap_users(edit self, frame: Frame) -> List<User> {
-  var users = List<User>()
-  while @users.pop(Int(frame)) is some(user) {
-    @task(user.task).pages.swap_remove(user.page)
-    users.push(user)
-  }
-
-  users
 }
 
 fn Kernel.lose(edit self, frame: Frame, id: IncidentId) {

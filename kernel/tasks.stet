@@ -20,7 +20,9 @@ type Task {
   signals: List<Signal> = [],
 }
 
-type Region { first_page: Int, page_count: Int }
+type Region { first_page: Int, page_count: Int, source: Source }
+
+type Source = zeros | file(FileId, Sharing)
 
 type Entry = present(Mapping) | lost(IncidentId)
 
@@ -74,7 +76,7 @@ pub fn Kernel.take_signals(edit self, task: TaskId) -> List<Signal> fails Error 
 // it's written.
 pub fn Kernel.map_anonymous(edit self, task: TaskId, page_count: Int) -> Int fails Error {
   @check_running(task)
-  @add_region(task, page_count)
+  @add_region(task, page_count, :zeros)
 }
 
 // Removes the region that starts at this address.
@@ -112,10 +114,10 @@ fn Kernel.check_running(self, task: TaskId) {
   if @status(task) is not :running { fail Error.task_ended }
 }
 
-fn Kernel.add_region(edit self, task: TaskId, page_count: Int) -> Int {
+fn Kernel.add_region(edit self, task: TaskId, page_count: Int, source: Source) -> Int {
   first_page = @task(task).next_page
   if not 0 < page_count < Int.max_value() / @page_size() - first_page { fail Error.bad_size }
-  @task(task).regions.push(Region { first_page, page_count })
+  @task(task).regions.push(Region { first_page, page_count, source })
 
   // A page is left unmapped after each region, so that running off its end is noticed.
   @task(task).next_page = first_page + page_count + 1
@@ -128,6 +130,13 @@ fn Task.find_region(self, page: Int) -> Size? {
 }
 
 fn Region.has(self, page: Int) -> Bool { @first_page <= page < @first_page + @page_count }
+
+fn Region.is_shared(self) -> Bool { @source is :file(_, :shared) }
+
+fn Region.file_page(self, page: Int) -> FilePage? {
+  :file(file, _) = @source else return none
+  FilePage { file, index: page - @first_page }
+}
 
 fn Kernel.end(edit self, task: TaskId, status: Status) {
   policy = @task(task).policy
@@ -145,9 +154,22 @@ fn Kernel.disconnect(edit self, user: User) {
   if @task(user.task).pages.swap_remove(user.page) is some(entry) { @release_entry(entry) }
 }
 
-// Gives up what an entry held, once it's out of its page table.
+// Gives up what an entry held, once it's out of its page table. A file's page stays in the cache.
 fn Kernel.release_entry(edit self, entry: Entry) {
   :present(mapping) = entry else return
   @users.remove(Int(mapping.frame), mapping.link)
-  if @users.is_empty(Int(mapping.frame)) { @release(mapping.frame) }
+  if @owners[Int(mapping.frame)] is :anonymous and @users.is_empty(Int(mapping.frame)) {
+    @release(mapping.frame)
+  }
+}
+
+// Follows a frame's reverse links, takes it out of each page table, and returns those users.
+fn Kernel.unmap_users(edit self, frame: Frame) -> List<User> {
+  var users = List<User>()
+  while @users.pop(Int(frame)) is some(user) {
+    @task(user.task).pages.swap_remove(user.page)
+    users.push(user)
+  }
+
+  users
 }

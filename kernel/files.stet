@@ -1,0 +1,93 @@
+// Files on a simulated disk, and the cache of their pages.
+part of hwpoison
+
+pub type FileId = distinct Int
+
+pub data FilePage { file: FileId, index: Int }
+
+// Writes to a shared mapping change the file. Writes to a private one change the task's own copy.
+pub type Sharing = shared | private
+
+type File { disk: List<u8>, blocks: List<Block> }
+
+// Where the current version of a file's page is.
+type Block =
+  | on_disk
+  | clean(Frame, Link)  // In memory and on disk. The link is its place in the eviction queue.
+  | dirty(Frame)
+
+// Puts a file on the disk. It's padded with zeros to a whole number of pages.
+pub fn Kernel.create_file(edit self, contents: [u8]) -> FileId fails Error {
+  @check_up()
+  page_count = contents.size.ceil_div(@page_size())
+  var disk = List.filled(page_count * @page_size(), u8(0))
+  disk[..contents.size].copy_from(contents)
+  @files.push(File { disk, blocks: List.filled(page_count, Block.on_disk) })
+  FileId(@files.size - 1)
+}
+
+// Maps a whole file, and returns its address. Each page is read in when it's first touched.
+pub fn Kernel.map_file(edit self, task: TaskId, file: FileId, sharing: Sharing) -> Int fails Error {
+  @check_running(task)
+  @check_file(file)
+  @add_region(task, @files[Int(file)].blocks.size, :file(file, sharing))
+}
+
+// Writes a file's changes to disk, which makes its pages clean again.
+pub fn Kernel.sync(edit self, file: FileId) fails Error {
+  @check_file(file)
+  for index in 0..@files[Int(file)].blocks.size {
+    page = FilePage { file, index }
+    if @block(page) is :dirty(frame) { @write_back(page, frame) }
+  }
+}
+
+// Returns the frame that caches a file's page, if one does.
+pub fn Kernel.cached_frame(self, page: FilePage) -> Frame? {
+  match try @files.get(Int(page.file))?.blocks.get(page.index) {
+    :clean(frame, _) | :dirty(frame) => frame
+    :on_disk => none
+  }
+}
+
+fn Kernel.check_file(self, file: FileId) {
+  @check_up()
+  if not 0 <= Int(file) < @files.size { fail Error.no_such_file }
+}
+
+fn Kernel.block(self, page: FilePage) -> edit Block { @files[Int(page.file)].blocks[page.index] }
+
+// Every change to a block goes through this or `set_clean`, which keep the eviction queue in step.
+fn Kernel.set_block(edit self, page: FilePage, block: Block) {
+  if @block(page) is :clean(_, link) { @evictable.remove(0, link) }
+  @block(page) = block
+}
+
+fn Kernel.set_clean(edit self, page: FilePage, frame: Frame) {
+  @set_block(page, :clean(frame, @evictable.push(0, page)))
+}
+
+// Returns the frame that caches a page, after reading it from disk if need be.
+fn Kernel.cache(edit self, page: FilePage) -> Frame {
+  if @cached_frame(page) is some(frame) { return frame }
+  frame = @allocate(:file(page)) else fail Error.out_of_memory
+  @read_disk(page, frame)
+  @set_clean(page, frame)
+  frame
+}
+
+fn Kernel.read_disk(edit self, page: FilePage, frame: Frame) {
+  // In any other state, the disk's version may not be the current one.
+  require @block(page) is :on_disk
+
+  start = page.index * @page_size()
+  end = start + @page_size()
+  @ram.page(frame).copy_from(@files[Int(page.file)].disk[start..end])
+}
+
+fn Kernel.write_back(edit self, page: FilePage, frame: Frame) {
+  start = page.index * @page_size()
+  end = start + @page_size()
+  @files[Int(page.file)].disk[start..end].copy_from(@ram.page(frame))
+  @set_clean(page, frame)
+}

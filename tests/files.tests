@@ -1,0 +1,54 @@
+import hwpoison { FilePage, Kernel, Sharing }
+
+test "a write to a shared mapping reaches other tasks, and one to a private mapping doesn't" {
+  var kernel = Kernel.new(4, page_size: 4)
+  file = kernel.create_file("hello")
+  writer = kernel.spawn()
+  reader = kernel.spawn()
+  sharing = each(Sharing.all)
+  written = kernel.map_file(writer, file, sharing)
+  seen = kernel.map_file(reader, file, :shared)
+  expect kernel.read(reader, seen, 8) == "hello\0\0\0"
+
+  kernel.write(writer, written, "j")
+  expect kernel.read(writer, written, 5) == "jello"
+  expect kernel.read(reader, seen, 5) == if sharing is :shared { "jello" } else { "hello" }
+}
+
+test "the oldest clean page is evicted to make room, and comes back when it's touched" {
+  var kernel = Kernel.new(2, page_size: 1)
+  file = kernel.create_file("abc")
+  task = kernel.spawn()
+  address = kernel.map_file(task, file, :shared)
+  expect kernel.read(task, address, 3) == "abc"
+  expect kernel.cached_frame(FilePage { file, index: 0 }) is none
+  expect kernel.frame_of(task, address) is none and kernel.read(task, address, 3) == "abc"
+}
+
+test "a dirty page is kept until it's synced" {
+  var kernel = Kernel.new(1, page_size: 1)
+  file = kernel.create_file("ab")
+  task = kernel.spawn()
+  address = kernel.map_file(task, file, :shared)
+  kernel.write(task, address, "x")
+  expect kernel.read(task, address + 1, 1) fails :out_of_memory
+  kernel.sync(file)
+  expect kernel.read(task, address + 1, 1) == "b" and kernel.read(task, address, 1) == "x"
+}
+
+test "a private copy can take the frame of the page that it copies" {
+  var kernel = Kernel.new(1, page_size: 4)
+  task = kernel.spawn()
+  address = kernel.map_file(task, kernel.create_file("text"), :private)
+  expect kernel.read(task, address, 4) == "text"
+  kernel.write(task, address, "n")
+  expect kernel.read(task, address, 4) == "next"
+}
+
+test "an empty or unknown file can't be mapped" {
+  var kernel = Kernel.new(1)
+  task = kernel.spawn()
+  empty = kernel.create_file("")
+  expect kernel.map_file(task, empty, :shared) fails :bad_size
+  expect kernel.map_file(task, empty + each(-1, 1), :shared) fails :no_such_file
+}
