@@ -41,11 +41,13 @@ type User { task: TaskId, page: Int }
 
 pub type Error =
   | data_lost(IncidentId)  // The task touched a lost page, and has been warned or ended.
+  | disk_error  // The page isn't in memory, and its copy on disk is bad. No signal is sent.
   | out_of_memory
   | halted
   | task_ended
   | no_such_task
   | no_such_file
+  | no_such_page
   | no_such_frame
   | not_a_kernel_frame
   | bad_address
@@ -55,11 +57,13 @@ Error is Shown {
   fn text(self) -> Text {
     match self {
       :data_lost(id) => "the page was lost in incident #{id}"
+      :disk_error => "the page can't be read from disk"
       :out_of_memory => "no frame is free, and no clean page can be evicted"
       :halted => "the machine has halted"
       :task_ended => "the task has ended"
       :no_such_task => "there's no such task"
       :no_such_file => "there's no such file"
+      :no_such_page => "the file has no such page"
       :no_such_frame => "there's no such frame"
       :not_a_kernel_frame => "the kernel isn't holding that frame"
       :bad_address => "those addresses aren't mapped"

@@ -66,13 +66,21 @@ type View =
   | mapped(Mapping)
   | unwritten       // Anonymous memory that has no frame, and reads as zeros.
   | file(FilePage)  // A file's page that isn't in this page table, though it may be in the cache.
+  | unreadable
   | lost(IncidentId)
 
 fn Kernel.view(self, user: User, region: Region) -> View {
   match @task(user.task).pages.get(user.page) {
     some(:present(mapping)) => :mapped(mapping)
     some(:lost(id)) => :lost(id)
-    none => if region.file_page(user.page) is some(page) { :file(page) } else { :unwritten }
+    none => {
+      page = region.file_page(user.page) else return :unwritten
+      match @block(page) {
+        :on_disk | :clean(_, _) | :dirty(_) | :unbacked(_) => :file(page)
+        :unreadable => :unreadable
+        :lost(id) => :lost(id)
+      }
+    }
   }
 }
 
@@ -82,6 +90,7 @@ fn Kernel.frame_to_read(edit self, user: User, region: Region) -> Frame? {
     :mapped(mapping) => mapping.frame
     :unwritten => none
     :file(page) => @map_cached(user, page)
+    :unreadable => fail Error.disk_error
     :lost(id) => fail @signal_touch(user.task, id)
   }
 }
@@ -106,6 +115,7 @@ fn Kernel.frame_to_write(edit self, user: User, region: Region) -> Frame {
     }
     :file(page) if region.is_shared() => @make_dirty(page, @map_cached(user, page))
     :file(page) => @copy_file_page(user, page)
+    :unreadable => fail Error.disk_error
     :lost(id) => fail @signal_touch(user.task, id)
   }
 }

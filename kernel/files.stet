@@ -15,6 +15,9 @@ type Block =
   | on_disk
   | clean(Frame, Link)  // In memory and on disk. The link is its place in the eviction queue.
   | dirty(Frame)
+  | unbacked(Frame)   // Only in memory, since its copy on disk went bad.
+  | unreadable        // Its copy on disk went bad while it wasn't in memory.
+  | lost(IncidentId)  // Its only copy was destroyed. The disk's is older, and mustn't be served.
 
 // Puts a file on the disk. It's padded with zeros to a whole number of pages.
 pub fn Kernel.create_file(edit self, contents: [u8]) -> FileId fails Error {
@@ -33,20 +36,42 @@ pub fn Kernel.map_file(edit self, task: TaskId, file: FileId, sharing: Sharing) 
   @add_region(task, @files[Int(file)].blocks.size, :file(file, sharing))
 }
 
-// Writes a file's changes to disk, which makes its pages clean again.
+// Writes a file's changes to disk, which makes its pages clean again. If any of its pages is lost,
+// it writes the others and then fails, each time that it's called.
 pub fn Kernel.sync(edit self, file: FileId) fails Error {
   @check_file(file)
+  var first_loss: IncidentId? = none
   for index in 0..@files[Int(file)].blocks.size {
     page = FilePage { file, index }
-    if @block(page) is :dirty(frame) { @write_back(page, frame) }
+    match @block(page) {
+      :dirty(frame) | :unbacked(frame) => @write_back(page, frame)
+      :lost(id) => first_loss = first_loss else id
+      :on_disk | :clean(_, _) | :unreadable => {}
+    }
+  }
+
+  if first_loss is some(id) { fail Error.data_lost(id) }
+}
+
+// Spoils a page's copy on disk, until it's next written. The kernel learns of it at once.
+pub fn Kernel.inject_disk_failure(edit self, page: FilePage) fails Error {
+  @check_file(page.file)
+  if not 0 <= page.index < @files[Int(page.file)].blocks.size { fail Error.no_such_page }
+  start = page.index * @page_size()
+  end = start + @page_size()
+  @files[Int(page.file)].disk[start..end].fill(0xee)
+  match @block(page) {
+    :on_disk => @set_block(page, :unreadable)
+    :clean(frame, _) => @set_block(page, :unbacked(frame))
+    :dirty(_) | :unbacked(_) | :unreadable | :lost(_) => {}
   }
 }
 
 // Returns the frame that caches a file's page, if one does.
 pub fn Kernel.cached_frame(self, page: FilePage) -> Frame? {
   match try @files.get(Int(page.file))?.blocks.get(page.index) {
-    :clean(frame, _) | :dirty(frame) => frame
-    :on_disk => none
+    :clean(frame, _) | :dirty(frame) | :unbacked(frame) => frame
+    :on_disk | :unreadable | :lost(_) => none
   }
 }
 

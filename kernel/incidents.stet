@@ -9,6 +9,7 @@ pub data Incident {
   frame: Frame,
   damage: Damage,
   contents: Contents,
+  file_page: FilePage?,
   decision: Decision,
 
   // How many page table entries pointed at the frame. Recovery visits these and no others.
@@ -20,7 +21,9 @@ pub data Incident {
 
 Incident is Shown {
   fn text(self) -> Text {
-    var line = "#{@id} frame {@frame} ({@contents.name}) {@damage.name}: {@decision.meaning}"
+    var line = "#{@id} frame {@frame} ({@contents.name}"
+    if @file_page is some(page) { line.add(", file {page.file} page {page.index}") }
+    line.add(") {@damage.name}: {@decision.meaning}")
     for task, harm in @victims { line.add("; task {task} {harm.name}") }
     line
   }
@@ -33,6 +36,7 @@ fn Kernel.record(edit self, frame: Frame, contents: Contents) -> IncidentId {
   id = IncidentId(@incidents.size)
   damage: Damage = if @ram.is_broken(frame) { :destroyed } else { :weakening }
   decision = policy.decide(damage, contents)
-  @incidents.push(Incident { id, frame, damage, contents, decision })
+  file_page = if @owners[Int(frame)] is :file(page) { some(page) } else { none }
+  @incidents.push(Incident { id, frame, damage, contents, file_page, decision })
   id
 }

@@ -20,29 +20,66 @@ fn Kernel.contents_of(self, frame: Frame) -> Contents {
     :nobody => if @frames.is_retired(frame) { :retired } else { :unused }
     :anonymous => :anonymous
     :kernel => :kernel
-    :file(_) => panic("a file's page can't be recovered yet")
+    :file(page) => match @block(page) {
+      :clean(_, _) => :clean_file
+      :dirty(_) => :dirty_file
+      :unbacked(_) => :unbacked_file
+      :on_disk | :unreadable | :lost(_) => panic("a file only owns the frames that cache it")
+    }
   }
 }
 
 fn Kernel.recover(edit self, frame: Frame) -> IncidentId {
   id = @record(frame, @contents_of(frame))
-  decision = @incidents[Int(id)].decision
-  match decision {
+  match @incidents[Int(id)].decision {
     :ignore | :retire | :watch => {}
-    :reload | :drop | :migrate => panic("no page can be moved yet")
+    :reload | :drop => @reload(frame, id)
+    :migrate => panic("no page can be migrated yet")
     :signal => @lose(frame, id)
     :halt => @halt(id)
   }
 
-  if decision.retires_frame { @retire(frame) }
+  if @incidents[Int(id)].decision.retires_frame { @retire(frame) }
   id
+}
+
+fn Kernel.reload(edit self, frame: Frame, id: IncidentId) {
+  :file(page) = @owners[Int(frame)] else panic("only a file's page has a copy on disk")
+
+  // This also takes it out of the eviction queue, so that it can't be picked as its own spare.
+  @set_block(page, :on_disk)
+  if @allocate(:file(page)) is some(spare) {
+    @read_disk(page, spare)
+    @set_clean(page, spare)
+    @incidents[Int(id)].mappings = @move_users(frame, spare)
+  } else {
+    @incidents[Int(id)].decision = policy.decide_without_room(:clean_file)
+    @incidents[Int(id)].mappings = @unmap_users(frame).size
+  }
+}
+
+// Points each of a frame's users at another frame, and returns how many there were.
+fn Kernel.move_users(edit self, from: Frame, to: Frame) -> Size {
+  var count = 0
+  while @users.pop(Int(from)) is some(user) {
+    @connect(user, to)
+    count += 1
+  }
+
+  count
 }
 
 fn Kernel.lose(edit self, frame: Frame, id: IncidentId) {
   // Every user is cut off before any is ended, or the last to end would free the frame.
   users = @unmap_users(frame)
   @incidents[Int(id)].mappings = users.size
-  for user in users { @task(user.task).pages[user.page] = :lost(id) }
+
+  // A file's loss is marked in the file, where tasks that map it later will find it too.
+  if @owners[Int(frame)] is :file(page) {
+    @set_block(page, :lost(id))
+  } else {
+    for user in users { @task(user.task).pages[user.page] = :lost(id) }
+  }
 
   for user in users {
     harm = @task(user.task).policy.harm_at_loss()

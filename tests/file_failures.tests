@@ -1,0 +1,105 @@
+import hwpoison { FilePage, Harm, Kernel, Sharing }
+import ./helpers { dies_at_once, frame_at, task_with_data, warned_at_once, warned_on_touch }
+
+test "a clean page is reloaded, and its users never notice" {
+  var kernel = Kernel.new(2)
+  parent = kernel.spawn(dies_at_once)
+  address = kernel.map_file(parent, kernel.create_file("code"), each(Sharing.all))
+  _ = kernel.read(parent, address, 1)
+  child = kernel.fork(parent)
+
+  incident = kernel.inject_failure(0)
+  expect "{incident}" == "#0 frame 0 (clean_file, file 0 page 0) destroyed: reloaded from disk"
+  expect incident.mappings == 2 and kernel.frame_of(child, address) == 1
+  expect kernel.read(each(parent, child), address, 4) == "code"
+}
+
+test "a reload evicts another clean page if memory is full" {
+  var kernel = Kernel.new(2, page_size: 1)
+  task = kernel.spawn(dies_at_once)
+  address = kernel.map_file(task, kernel.create_file("ab"), :shared)
+  _ = kernel.read(task, address, 2)
+  expect kernel.inject_failure(frame_at(kernel, task, address + each(0, 1))).decision == :reload
+  expect kernel.read(task, address, 2) == "ab"
+}
+
+test "a clean page costs no life even when there's no room to reload it" {
+  var kernel = Kernel.new(2)
+  (hog, _) = task_with_data(edit kernel)
+  task = kernel.spawn(dies_at_once)
+  address = kernel.map_file(task, kernel.create_file("code"), :private)
+  _ = kernel.read(task, address, 1)
+
+  incident = kernel.inject_failure(frame_at(kernel, task, address))
+  expect incident.decision == :drop and incident.victims.is_empty()
+  expect kernel.read(task, address, 4) fails :out_of_memory
+  kernel.exit(hog)
+  expect kernel.read(task, address, 4) == "code"
+}
+
+test "a lost change is never replaced by the older version on disk" {
+  var kernel = Kernel.new(4, page_size: 3)
+  file = kernel.create_file("oldold")
+  writer = kernel.spawn()
+  address = kernel.map_file(writer, file, :shared)
+  kernel.write(writer, address, "newnew")
+  frame = frame_at(kernel, writer, address)
+  kernel.exit(writer)
+  expect kernel.inject_failure(frame).victims.is_empty()
+  expect kernel.sync(file) fails :data_lost(0)
+  expect kernel.sync(file) fails :data_lost(0)
+
+  latecomer = kernel.spawn(warned_on_touch)
+  view = kernel.map_file(latecomer, file, each(Sharing.all))
+  expect kernel.read(latecomer, view, 1) fails :data_lost(0)
+  expect kernel.write(latecomer, view, "x") fails :data_lost(0)
+  expect kernel.incidents[0].victims == Map.of_pairs([(latecomer, Harm.warned)])
+
+  // The failed sync still saved the second page.
+  expect kernel.inject_failure(1).decision == :reload
+  expect kernel.read(latecomer, view + 3, 3) == "new"
+}
+
+test "a task that maps a lost page twice is one victim, and hears of both addresses" {
+  var kernel = Kernel.new(2)
+  file = kernel.create_file("old")
+  policy = each(dies_at_once, warned_at_once)
+  task = kernel.spawn(policy)
+  addresses = [kernel.map_file(task, file, :shared), kernel.map_file(task, file, :shared)]
+  for address in addresses { kernel.write(task, address, "new") }
+
+  incident = kernel.inject_failure(0)
+  expect incident.mappings == 2 and incident.victims.size == 1
+  if policy.catches_signal {
+    expect kernel.take_signals(task).map(signal => signal.address) == addresses
+  } else {
+    expect kernel.status(task) == :killed(0)
+  }
+}
+
+test "a page whose disk copy is bad can't be reloaded, until a sync rewrites it" {
+  var kernel = Kernel.new(2)
+  file = kernel.create_file("code")
+  task = kernel.spawn(dies_at_once)
+  address = kernel.map_file(task, file, :private)
+  _ = kernel.read(task, address, 1)
+  kernel.inject_disk_failure(FilePage { file, index: 0 })
+
+  if each(true, false) {
+    kernel.sync(file)
+    expect kernel.inject_failure(0).decision == :reload and kernel.read(task, address, 4) == "code"
+  } else {
+    expect kernel.inject_failure(0).contents == :unbacked_file and kernel.status(task) == :killed(0)
+  }
+}
+
+test "a bad disk copy of a page that isn't cached gives an error, and no signal" {
+  var kernel = Kernel.new(1)
+  file = kernel.create_file("code")
+  task = kernel.spawn(dies_at_once)
+  address = kernel.map_file(task, file, :shared)
+  expect kernel.inject_disk_failure(FilePage { file, index: 1 }) fails :no_such_page
+  kernel.inject_disk_failure(FilePage { file, index: 0 })
+  expect kernel.read(task, address, 1) fails :disk_error
+  expect kernel.status(task) == :running
+}
