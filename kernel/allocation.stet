@@ -15,7 +15,8 @@ pub fn Kernel.free_kernel_frame(edit self, frame: Frame) fails Error {
 
 // May evict a clean page to make room. The frame still holds whatever its last owner left in it.
 fn Kernel.allocate(edit self, owner: Owner) -> Frame? {
-  if @frames.free_count() == 0 { @evict(try @evictable.first(0)) }
+  // An eviction frees nothing if the page's frame turns out to be damaged.
+  while @frames.free_count() == 0 { @evict(try @evictable.first(0)) }
   frame = try @frames.allocate()
   @owners[Int(frame)] = owner
   frame
@@ -32,7 +33,12 @@ fn Kernel.release(edit self, frame: Frame) {
   require @users.is_empty(Int(frame))
 
   @owners[Int(frame)] = :nobody
-  @frames.release(frame)
+  if @ram.health_of(frame) is :sound { @frames.release(frame) } else { @retire_unused(frame) }
+}
+
+fn Kernel.retire_unused(edit self, frame: Frame) {
+  _ = @record(frame, :unused)
+  @retire(frame)
 }
 
 fn Kernel.retire(edit self, frame: Frame) {

@@ -12,7 +12,7 @@ pub data Incident {
   file_page: FilePage?,
   decision: Decision,
 
-  // How many page table entries pointed at the frame. Recovery visits these and no others.
+  // How many page table entries recovery took off the frame. It looks at no others.
   mappings: Size = 0,
 
   // The tasks that suffered. This is kept up to date as tasks go on to touch the lost page.

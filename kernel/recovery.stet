@@ -10,6 +10,14 @@ pub fn Kernel.inject_failure(edit self, frame: Frame) -> Incident fails Error {
   @incidents[Int(id)]
 }
 
+// Reports that a frame keeps needing correction. Its contents are still good.
+pub fn Kernel.inject_weakness(edit self, frame: Frame) -> Incident fails Error {
+  @check_frame(frame)
+  @ram.weaken(frame)
+  id = @recover(frame)
+  @incidents[Int(id)]
+}
+
 fn Kernel.check_frame(self, frame: Frame) {
   @check_up()
   if Int(frame) >= @total_frames() { fail Error.no_such_frame }
@@ -33,8 +41,7 @@ fn Kernel.recover(edit self, frame: Frame) -> IncidentId {
   id = @record(frame, @contents_of(frame))
   match @incidents[Int(id)].decision {
     :ignore | :retire | :watch => {}
-    :reload | :drop => @reload(frame, id)
-    :migrate => panic("no page can be migrated yet")
+    :reload | :migrate | :drop => @relocate(frame, id)
     :signal => @lose(frame, id)
     :halt => @halt(id)
   }
@@ -43,19 +50,36 @@ fn Kernel.recover(edit self, frame: Frame) -> IncidentId {
   id
 }
 
-fn Kernel.reload(edit self, frame: Frame, id: IncidentId) {
-  :file(page) = @owners[Int(frame)] else panic("only a file's page has a copy on disk")
+// Moves a page to another frame. It's copied if its frame is only weak, and else read from disk.
+fn Kernel.relocate(edit self, frame: Frame, id: IncidentId) {
+  owner = @owners[Int(frame)]
+  contents = @incidents[Int(id)].contents
 
-  // This also takes it out of the eviction queue, so that it can't be picked as its own spare.
-  @set_block(page, :on_disk)
-  if @allocate(:file(page)) is some(spare) {
-    @read_disk(page, spare)
-    @set_clean(page, spare)
-    @incidents[Int(id)].mappings = @move_users(frame, spare)
-  } else {
-    @incidents[Int(id)].decision = policy.decide_without_room(:clean_file)
-    @incidents[Int(id)].mappings = @unmap_users(frame).size
+  // A clean page leaves the eviction queue first, so that it isn't evicted to make room for itself.
+  if owner is :file(page) and contents is :clean_file { @set_block(page, :on_disk) }
+
+  spare = @allocate(owner) else {
+    decision = policy.decide_without_room(contents)
+    @incidents[Int(id)].decision = decision
+    if decision is :drop { @incidents[Int(id)].mappings = @unmap_users(frame).size }
+    return
   }
+
+  if owner is :file(page) and @ram.is_broken(frame) {
+    @read_disk(page, spare)
+  } else {
+    @ram.copy_page(frame, spare)
+  }
+
+  if owner is :file(page) {
+    match contents {
+      :clean_file => @set_clean(page, spare)
+      :unbacked_file => @set_block(page, :unbacked(spare))
+      else => @set_block(page, :dirty(spare))
+    }
+  }
+
+  @incidents[Int(id)].mappings = @move_users(frame, spare)
 }
 
 // Points each of a frame's users at another frame, and returns how many there were.

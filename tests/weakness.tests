@@ -1,0 +1,59 @@
+import hwpoison { FilePage, Kernel }
+import ./helpers { dies_at_once, frame_at, task_with_data }
+
+test "a weakening page is copied away, and its forks still share it" {
+  var kernel = Kernel.new(3)
+  (parent, heap) = task_with_data(edit kernel, dies_at_once)
+  child = kernel.fork(parent)
+
+  incident = kernel.inject_weakness(0)
+  expect "{incident}" == "#0 frame 0 (anonymous) weakening: copied away" and incident.mappings == 2
+  expect kernel.frame_of(parent, heap) == 1 and kernel.frame_of(child, heap) == 1
+  expect kernel.inject_failure(0).decision == :ignore and kernel.usable_frames() == 2
+
+  kernel.write(child, heap, "b")
+  expect kernel.read(parent, heap, 4) == "data" and kernel.read(child, heap, 4) == "bata"
+}
+
+test "a file's page is as clean or dirty after it's copied away as before" {
+  var kernel = Kernel.new(3)
+  file = kernel.create_file("old")
+  task = kernel.spawn()
+  address = kernel.map_file(task, file, :shared)
+  _ = kernel.read(task, address, 1)
+  change = each("nothing", "memory", "disk")
+  if change == "memory" { kernel.write(task, address, "new") }
+  if change == "disk" { kernel.inject_disk_failure(FilePage { file, index: 0 }) }
+
+  first = kernel.inject_weakness(0)
+  expect first.decision == :migrate
+  expect kernel.read(task, address, 3) == if change == "memory" { "new" } else { "old" }
+  expect kernel.inject_failure(frame_at(kernel, task, address)).contents == first.contents
+}
+
+test "a weakening page with nowhere to go stays in use, and is retired once it's freed" {
+  var kernel = Kernel.new(1)
+  (task, heap) = task_with_data(edit kernel, dies_at_once)
+  expect kernel.inject_weakness(0).decision == :watch
+  expect kernel.read(task, heap, 4) == "data" and kernel.usable_frames() == 1
+
+  kernel.exit(task)
+  expect "{kernel.incidents[1]}" == "#1 frame 0 (unused) weakening: retired"
+  expect kernel.usable_frames() == 0 and kernel.allocate_kernel_frame() fails :out_of_memory
+}
+
+test "a weakening clean page with nowhere to go is dropped" {
+  var kernel = Kernel.new(1)
+  task = kernel.spawn(dies_at_once)
+  _ = kernel.read(task, kernel.map_file(task, kernel.create_file("code"), :shared), 1)
+  expect kernel.inject_weakness(0).decision == :drop
+  expect kernel.status(task) == :running and kernel.is_retired(0)
+}
+
+test "the kernel's own weakening frame doesn't halt it" {
+  var kernel = Kernel.new(2)
+  frame = kernel.allocate_kernel_frame()
+  expect kernel.inject_weakness(frame).decision == :watch and not kernel.is_halted
+  kernel.free_kernel_frame(frame)
+  expect kernel.is_retired(frame)
+}
