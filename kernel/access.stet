@@ -84,9 +84,27 @@ fn Kernel.view(self, user: User, region: Region) -> View {
   }
 }
 
+// Returns what a task finds at a page, after recovering from any damage that its touch brings to
+// light. So any frame that the view leads to can be read.
+fn Kernel.touch(edit self, user: User, region: Region) -> View {
+  view = @view(user, region)
+  frame = match view {
+    :mapped(mapping) => mapping.frame
+    :file(page) => @cached_frame(page) else return view
+    :unwritten | :unreadable | :lost(_) => return view
+  }
+
+  if not @ram.is_broken(frame) { return view }
+  id = @recover(frame, :touch(user.task))
+
+  // A task that asked for an immediate signal may have been ended by it.
+  if @task(user.task).status is not :running { fail Error.data_lost(id) }
+  @view(user, region)
+}
+
 // Returns none for a page that reads as zeros.
 fn Kernel.frame_to_read(edit self, user: User, region: Region) -> Frame? {
-  match @view(user, region) {
+  match @touch(user, region) {
     :mapped(mapping) => mapping.frame
     :unwritten => none
     :file(page) => @map_cached(user, page)
@@ -96,7 +114,7 @@ fn Kernel.frame_to_read(edit self, user: User, region: Region) -> Frame? {
 }
 
 fn Kernel.frame_to_write(edit self, user: User, region: Region) -> Frame {
-  match @view(user, region) {
+  match @touch(user, region) {
     :mapped(mapping) => match @owners[Int(mapping.frame)] {
       :anonymous if @users.is_alone(mapping.link) => mapping.frame
       :anonymous => {

@@ -13,13 +13,19 @@ pub fn Kernel.free_kernel_frame(edit self, frame: Frame) fails Error {
   @release(frame)
 }
 
-// May evict a clean page to make room. The frame still holds whatever its last owner left in it.
+// Returns a sound frame, which still holds whatever its last owner left in it. On the way it may
+// evict clean pages and retire damaged frames, but it never harms a task.
 fn Kernel.allocate(edit self, owner: Owner) -> Frame? {
-  // An eviction frees nothing if the page's frame turns out to be damaged.
-  while @frames.free_count() == 0 { @evict(try @evictable.first(0)) }
-  frame = try @frames.allocate()
-  @owners[Int(frame)] = owner
-  frame
+  loop {
+    match @frames.allocate() {
+      some(frame) if @ram.health_of(frame) is :sound => {
+        @owners[Int(frame)] = owner
+        return frame
+      }
+      some(frame) => @retire_unused(frame, :allocation)
+      none => @evict(try @evictable.first(0))
+    }
+  }
 }
 
 fn Kernel.evict(edit self, page: FilePage) {
@@ -33,11 +39,15 @@ fn Kernel.release(edit self, frame: Frame) {
   require @users.is_empty(Int(frame))
 
   @owners[Int(frame)] = :nobody
-  if @ram.health_of(frame) is :sound { @frames.release(frame) } else { @retire_unused(frame) }
+  if @ram.health_of(frame) is :sound {
+    @frames.release(frame)
+  } else {
+    @retire_unused(frame, :release)
+  }
 }
 
-fn Kernel.retire_unused(edit self, frame: Frame) {
-  _ = @record(frame, :unused)
+fn Kernel.retire_unused(edit self, frame: Frame, discovery: Discovery) {
+  _ = @record(frame, :unused, discovery)
   @retire(frame)
 }
 

@@ -43,11 +43,11 @@ pub fn Kernel.sync(edit self, file: FileId) fails Error {
   var first_loss: IncidentId? = none
   for index in 0..@files[Int(file)].blocks.size {
     page = FilePage { file, index }
-    match @block(page) {
-      :dirty(frame) | :unbacked(frame) => @write_back(page, frame)
-      :lost(id) => first_loss = first_loss else id
-      :on_disk | :clean(_, _) | :unreadable => {}
+    if @block(page) is :dirty(frame) | :unbacked(frame) {
+      if @ram.is_broken(frame) { _ = @recover(frame, :sync) } else { @write_back(page, frame) }
     }
+
+    if first_loss is none and @block(page) is :lost(id) { first_loss = id }
   }
 
   if first_loss is some(id) { fail Error.data_lost(id) }

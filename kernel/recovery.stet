@@ -6,7 +6,7 @@ part of hwpoison
 pub fn Kernel.inject_failure(edit self, frame: Frame) -> Incident fails Error {
   @check_frame(frame)
   @ram.destroy(frame)
-  id = @recover(frame)
+  id = @recover(frame, :report)
   @incidents[Int(id)]
 }
 
@@ -14,8 +14,27 @@ pub fn Kernel.inject_failure(edit self, frame: Frame) -> Incident fails Error {
 pub fn Kernel.inject_weakness(edit self, frame: Frame) -> Incident fails Error {
   @check_frame(frame)
   @ram.weaken(frame)
-  id = @recover(frame)
+  id = @recover(frame, :report)
   @incidents[Int(id)]
+}
+
+// Destroys a frame's contents and tells nobody. The kernel finds out when the frame is next
+// touched, synced, freed, allocated or scrubbed.
+pub fn Kernel.inject_silent_failure(edit self, frame: Frame) fails Error {
+  @check_frame(frame)
+  @ram.destroy(frame)
+}
+
+// Tests every frame that's in service, and recovers from any damage. That includes another try at
+// moving each weakening page that was left in place. It stops early if the machine halts.
+pub fn Kernel.scrub(edit self) fails Error {
+  @check_up()
+  for number in 0..@total_frames() {
+    frame = Frame(u32(number))
+    if @ram.health_of(frame) is :sound or @is_retired(frame) { continue }
+    _ = @recover(frame, :scrub)
+    if @is_halted { return }
+  }
 }
 
 fn Kernel.check_frame(self, frame: Frame) {
@@ -37,8 +56,8 @@ fn Kernel.contents_of(self, frame: Frame) -> Contents {
   }
 }
 
-fn Kernel.recover(edit self, frame: Frame) -> IncidentId {
-  id = @record(frame, @contents_of(frame))
+fn Kernel.recover(edit self, frame: Frame, discovery: Discovery) -> IncidentId {
+  id = @record(frame, @contents_of(frame), discovery)
   match @incidents[Int(id)].decision {
     :ignore | :retire | :watch => {}
     :reload | :migrate | :drop => @relocate(frame, id)

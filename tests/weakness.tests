@@ -38,7 +38,7 @@ test "a weakening page with nowhere to go stays in use, and is retired once it's
   expect kernel.read(task, heap, 4) == "data" and kernel.usable_frames() == 1
 
   kernel.exit(task)
-  expect "{kernel.incidents[1]}" == "#1 frame 0 (unused) weakening: retired"
+  expect "{kernel.incidents[1]}" == "#1 frame 0 (unused) weakening, found on release: retired"
   expect kernel.usable_frames() == 0 and kernel.allocate_kernel_frame() fails :out_of_memory
 }
 
