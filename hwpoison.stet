@@ -50,6 +50,7 @@ pub type Error =
   | no_such_page
   | no_such_frame
   | not_a_kernel_frame
+  | not_lost
   | bad_address
   | bad_size
 
@@ -66,6 +67,7 @@ Error is Shown {
       :no_such_page => "the file has no such page"
       :no_such_frame => "there's no such frame"
       :not_a_kernel_frame => "the kernel isn't holding that frame"
+      :not_lost => "that page isn't lost"
       :bad_address => "those addresses aren't mapped"
       :bad_size => "that size doesn't fit"
     }

@@ -43,6 +43,27 @@ pub fn Kernel.write(edit self, task: TaskId, address: Int, bytes: [u8]) fails Er
   }
 }
 
+// Replaces a lost or unreadable page with new contents, such as a replica's. It takes one whole
+// page, so that nothing is left of the lost one. In a shared mapping this mends the file for
+// everyone, and anywhere else only this task's page.
+pub fn Kernel.restore(edit self, task: TaskId, address: Int, contents: [u8]) fails Error {
+  if contents.size != @page_size() { fail Error.bad_size }
+  region = @region_for(task, address, contents.size)
+  if address % @page_size() != 0 { fail Error.bad_address }
+  user = User { task, page: @page_of(address) }
+  if @view(user, region) is not :lost(_) | :unreadable { fail Error.not_lost }
+
+  if region.is_shared() and region.file_page(user.page) is some(page) {
+    frame = @allocate(:file(page)) else fail Error.out_of_memory
+    @ram.page(frame).copy_from(contents)
+    @set_block(page, :dirty(frame))
+    @connect(user, frame)
+  } else {
+    frame = @new_private_frame(user)
+    @ram.page(frame).copy_from(contents)
+  }
+}
+
 // The part of an access that's in one page.
 type Piece { page: Int, offset: Int, size: PageSize }
 
