@@ -1,0 +1,356 @@
+// Runs random workloads and faults against a plain model of what each task should see.
+//
+// The model has no cache, sharing or reverse links. It keeps a separate value for each page of each
+// task, and finds a frame's users the slow way, by asking about every one of those pages.
+import hwpoison { Error, FileId, FilePage, Frame, Harm, Incident, Kernel, Policy, Sharing }
+import hwpoison { IncidentId, Status, TaskId }
+import random
+
+const frame_count = 14
+const file_page_count = 4
+
+// A page is two bytes, and a write changes one, so that a partial write has something to keep.
+type Data = good([u8; 2]) | destroyed(Frame) | unreadable
+
+// `own` is none while the page shows the file's data.
+type Page { address: Int, index: Int, own: Data?, is_shared: Bool }
+type Task { policy: Policy, status: Status = :running, pages: List<Page> = [] }
+type Block { data: Data, is_backed: Bool }
+type User { task: Int, address: Int }
+
+type World {
+  kernel: Kernel,
+  file: FileId,
+  rng: random.Rng,
+  blocks: List<Block>,
+  tasks: List<Task> = [],
+  held: List<Frame> = [],
+  damaged: Set<Frame> = Set(),
+  destroyed: Set<Frame> = Set(),
+  retired: Set<Frame> = Set(),
+  victims: List<Map<TaskId, Harm>> = [],
+  users: Map<Frame, List<User>> = Map(),  // As they were before the current step.
+}
+
+fn run(seed: Int) -> List<Incident> {
+  var kernel = Kernel.new(frame_count, page_size: 2)
+  file = kernel.create_file("a0b1c2d3")
+  blocks = List.filled_by(file_page_count, index => {
+    Block { data: :good([u8(97 + index), u8(48 + index)]), is_backed: true }
+  })
+
+  var world = World { kernel, file, rng: random.new(seed), blocks }
+  for _ in 0..250 {
+    world.step()
+    world.check_records()
+    if world.kernel.is_halted { break }
+    world.check_frames()
+  }
+
+  world.kernel.incidents
+}
+
+fn World.step(edit self) {
+  running = @running()
+  task = @rng.choice(running) else return @spawn()
+  frame = Frame(u32(@rng.below(frame_count)))
+  match @rng.below(100) {
+    0..=1 => @spawn()
+    2..=6 => if running.size < 6 { @fork(task) }
+    7..=8 => {
+      @kernel.exit(TaskId(task))
+      @tasks[task].status = :exited
+    }
+    9..=13 => if @tasks[task].pages.size < 10 { @map(task) } else { @unmap(task) }
+    14 => @unmap(task)
+    15..=17 => @sync()
+    18 => @spoil_disk(@rng.below(file_page_count))
+    19..=20 => @report_failure(frame)
+    21..=22 => {
+      @destroy(frame)
+      @kernel.inject_silent_failure(frame)
+    }
+    23..=24 => {
+      @damaged.add(frame)
+      _ = @kernel.inject_weakness(frame)
+    }
+    25 => @kernel.scrub()
+    26 => @hold_or_free()
+    else => if not @tasks[task].pages.is_empty() {
+      at = @rng.below(@tasks[task].pages.size)
+      match @rng.below(8) {
+        0..=3 => @read(task, at)
+        4..=6 => @write(task, at)
+        else => @restore(task, at)
+      }
+    }
+  }
+}
+
+fn World.running(self) -> List<Int> {
+  List.filled_by(@tasks.size, task => task).filter(task => @tasks[task].status is :running)
+}
+
+fn World.any_policy(edit self) -> Policy {
+  Policy {
+    timing: if @rng.chance(0.5) { :immediate } else { :on_touch },
+    catches_signal: @rng.chance(0.6),
+  }
+}
+
+fn World.spawn(edit self) {
+  policy = @any_policy()
+  expect @kernel.spawn(policy) == TaskId(@tasks.size)
+  @tasks.push(Task { policy })
+  @map(@tasks.size - 1)
+}
+
+fn World.fork(edit self, parent: Int) {
+  policy = @any_policy()
+  child = @kernel.fork(TaskId(parent))
+  @kernel.set_policy(child, policy)
+  @tasks.push(Task { policy, pages: @tasks[parent].pages })
+}
+
+fn World.map(edit self, task: Int) {
+  is_file = @rng.chance(0.6)
+  is_shared = is_file and @rng.chance(0.6)
+  start = if is_file {
+    @kernel.map_file(TaskId(task), @file, if is_shared { Sharing.shared } else { :private })
+  } else {
+    @kernel.map_anonymous(TaskId(task), file_page_count)
+  }
+
+  own: Data? = if is_file { none } else { Data.good([0, 0]) }
+  for index in 0..file_page_count {
+    @tasks[task].pages.push(Page { address: start + 2 * index, index, own, is_shared })
+  }
+}
+
+fn World.unmap(edit self, task: Int) {
+  first = @tasks[task].pages.first() else return
+  @kernel.unmap(TaskId(task), first.address)
+  @tasks[task].pages.remove_range(0, file_page_count)
+}
+
+fn World.hold_or_free(edit self) {
+  if @held.pop() is some(frame) { return @kernel.free_kernel_frame(frame) }
+  frame = @kernel.allocate_kernel_frame() catch error { return @check_out_of_memory(error) }
+  @held.push(frame)
+}
+
+fn World.data(self, task: Int, at: Int) -> Data {
+  page = @tasks[task].pages[at]
+  page.own else @blocks[page.index].data
+}
+
+fn World.store(edit self, task: Int, at: Int, bytes: [u8; 2]) {
+  page = @tasks[task].pages[at]
+  if page.is_shared {
+    @blocks[page.index] = Block { data: :good(bytes), is_backed: false }
+  } else {
+    @tasks[task].pages[at].own = Data.good(bytes)
+  }
+}
+
+fn World.read(edit self, task: Int, at: Int) {
+  bytes = @kernel.read(TaskId(task), @tasks[task].pages[at].address, 2) catch error {
+    return @check_refusal(task, at, error)
+  }
+
+  expect @data(task, at) == :good([bytes[0], bytes[1]])
+}
+
+fn World.write(edit self, task: Int, at: Int) {
+  byte = u8(@rng.below(256))
+  @kernel.write(TaskId(task), @tasks[task].pages[at].address, [byte]) catch error {
+    return @check_refusal(task, at, error)
+  }
+
+  :good(before) = @data(task, at) else panic("a write went through to a lost page")
+  @store(task, at, [byte, before[1]])
+}
+
+fn World.restore(edit self, task: Int, at: Int) {
+  is_known_lost = match @data(task, at) {
+    :good(_) => false
+    :destroyed(frame) => @retired.has(frame)
+    :unreadable => true
+  }
+
+  bytes = [u8(@rng.below(256)), u8(@rng.below(256))]
+  @kernel.restore(TaskId(task), @tasks[task].pages[at].address, bytes) catch error {
+    if is_known_lost { @check_out_of_memory(error) } else { expect error == :not_lost }
+    return
+  }
+
+  expect is_known_lost
+  @store(task, at, bytes)
+}
+
+fn World.sync(edit self) {
+  var has_failed = false
+  @kernel.sync(@file) catch error {
+    expect error is :data_lost(_)
+    has_failed = true
+  }
+
+  expect has_failed == @blocks.any(block => block.data is :destroyed(_))
+  for edit block in @blocks { block.is_backed = block.data is :good(_) }
+}
+
+fn World.cached(self, index: Int) -> Frame? {
+  @kernel.cached_frame(FilePage { file: @file, index })
+}
+
+fn World.spoil_disk(edit self, index: Int) {
+  if @blocks[index].is_backed {
+    match @cached(index) {
+      none => @blocks[index].data = :unreadable
+      some(frame) => if @destroyed.has(frame) { @blocks[index].data = :destroyed(frame) }
+    }
+  }
+
+  @blocks[index].is_backed = false
+  @kernel.inject_disk_failure(FilePage { file: @file, index })
+}
+
+// Data is lost as soon as its only copy is destroyed, whether or not the kernel has noticed.
+fn World.destroy(edit self, frame: Frame) {
+  @damaged.add(frame)
+  @destroyed.add(frame)
+  for index in 0..file_page_count {
+    if @cached(index) == frame and not @blocks[index].is_backed {
+      @blocks[index].data = :destroyed(frame)
+    }
+  }
+
+  for user in copy (@users.get(frame) else []) {
+    for edit page in @tasks[user.task].pages {
+      if page.address == user.address and page.own is not none { page.own = Data.destroyed(frame) }
+    }
+  }
+}
+
+fn World.report_failure(edit self, frame: Frame) {
+  @destroy(frame)
+  is_news = not @retired.has(frame)
+  incident = @kernel.inject_failure(frame)
+  expect incident.frame == frame and @kernel.is_retired(frame)
+  expect (incident.decision is :halt) == @held.has(frame)
+  expect (incident.decision is :signal) == (is_news and @is_loss(frame))
+}
+
+fn World.is_loss(self, frame: Frame) -> Bool {
+  @blocks.any(block => block.data == :destroyed(frame)) or @running().any(task => {
+    @tasks[task].pages.any(page => page.own == Data.destroyed(frame))
+  })
+}
+
+fn World.check_refusal(edit self, task: Int, at: Int, error: Error) {
+  match @data(task, at) {
+    :good(_) => @check_out_of_memory(error)
+    :unreadable => expect error == :disk_error
+    :destroyed(frame) => {
+      :data_lost(id) = error else panic("a lost page failed with: {error}")
+      expect @kernel.incident(id) is some(incident) and incident.frame == frame
+      @follow_new_incidents()
+      @signal(task, Int(id))
+    }
+  }
+}
+
+fn World.check_out_of_memory(self, error: Error) {
+  expect error == :out_of_memory and @kernel.free_frames() == 0
+  for index, block in @blocks { expect not block.is_backed or @cached(index) is none }
+}
+
+fn World.signal(edit self, task: Int, id: Int) {
+  survives = @tasks[task].policy.catches_signal
+  @victims[id][TaskId(task)] = if survives { Harm.warned } else { :ended }
+  if not survives { @tasks[task].status = :killed(IncidentId(id)) }
+}
+
+// Works out who should have suffered for each incident that the model hasn't seen yet.
+fn World.follow_new_incidents(edit self) {
+  var warnings = List<(Int, Int, Int)>()
+  for incident in copy @kernel.incidents[@victims.size..] {
+    id = @victims.size
+    frame = incident.frame
+    @victims.push(Map())
+    expect incident.id == IncidentId(id) and @damaged.has(frame)
+    expect (incident.decision is :ignore) == @retired.has(frame)
+    expect (incident.damage is :destroyed) == @destroyed.has(frame)
+    if incident.decision is :watch { expect not @destroyed.has(frame) } else { @retired.add(frame) }
+
+    if incident.decision is :halt {
+      expect @held.has(frame)
+      for task in @running() {
+        @victims[id][TaskId(task)] = :halted
+        @tasks[task].status = :halted(incident.id)
+      }
+    }
+
+    if incident.decision is :signal {
+      expect @is_loss(frame)
+      users = (@users.get(frame) else []).filter(user => @tasks[user.task].status is :running)
+      expect incident.mappings == users.size
+      for user in users {
+        @victims[id][TaskId(user.task)] = :deferred
+        if @tasks[user.task].policy.timing is :immediate {
+          @signal(user.task, id)
+          warnings.push((user.task, id, user.address))
+        }
+      }
+    }
+  }
+
+  if @kernel.is_halted { return }
+  for task in @running() {
+    if @kernel.status(TaskId(task)) is not :running { continue }  // Its touch may have ended it.
+    caught = @kernel.take_signals(TaskId(task)).map(it => (task, Int(it.incident), it.address))
+    expect caught.sorted() == warnings.filter(warning => warning.0 == task).sorted()
+  }
+}
+
+fn World.check_records(edit self) {
+  @follow_new_incidents()
+  for id, victims in @victims { expect @kernel.incidents[id].victims == victims }
+  for number, task in @tasks { expect @kernel.status(TaskId(number)) == task.status }
+  expect @kernel.usable_frames() == frame_count - @retired.size
+}
+
+// Each frame is free, in use or retired, and only one of those.
+fn World.check_frames(edit self) {
+  @users.clear()
+  for task in @running() {
+    for page in @tasks[task].pages {
+      frame = @kernel.frame_of(TaskId(task), page.address) else continue
+      @users.get_or_insert(frame, []).push(User { task, address: page.address })
+    }
+  }
+
+  var in_use = Set.of(@users.keys() + @held)
+  for index in 0..file_page_count {
+    if @cached(index) is some(frame) { in_use.add(frame) }
+  }
+
+  expect not in_use.has_any(@retired)
+  expect in_use.size + @kernel.free_frames() + @retired.size == frame_count
+}
+
+test "the kernel agrees with the model" (seed: u32) { _ = run(seed) }
+
+test "those runs reach every decision, discovery and kind of page" {
+  set_time_limit(120s)
+  var seen = Set<Text>()
+  for seed in 0..150 {
+    for incident in run(seed) {
+      seen.add("decision {incident.decision.name}")
+      seen.add("{incident.contents.name} {incident.damage.name}")
+      seen.add(if incident.discovery is :touch(_) { "touch" } else { "{incident.discovery}" })
+    }
+  }
+
+  expect seen.size == 8 + 7 * 2 + 6
+}
