@@ -1,0 +1,90 @@
+// Runs the package at full size, checks the answers and prints the times. A recovery that scanned
+// every task or every frame would take hours here.
+import hwpoison { Frame, Kernel, Policy, TaskId }
+import random
+
+const incident_count = 100_000
+
+data Wrong { what: Text }
+
+fn check(holds: Bool, what: Str) {
+  if not holds { fail Wrong { what } }
+}
+
+fn main() {
+  for task_count in [1_000, 1_000_000] { recover_among(task_count) }
+  lose_a_page_of(1_000_000)
+  run_fleet(5_000)
+}
+
+// One task's page fails over and over, while the other tasks mind their own.
+fn recover_among(task_count: Size) {
+  var kernel = Kernel.new(1 << 21, page_size: 64)
+  for _ in 0..task_count {
+    other = kernel.spawn()
+    kernel.write(other, kernel.map_anonymous(other, 1), "idle")
+  }
+
+  task = kernel.spawn(Policy { timing: :immediate, catches_signal: true })
+  code = kernel.map_file(task, kernel.create_file("code"), :private)
+  heap = kernel.map_anonymous(task, 1)
+  replica = [u8(7); 64]
+  _ = kernel.read(task, code, 1)
+  kernel.write(task, heap, replica)
+
+  start = Clock.monotonic()
+  for _ in 0..incident_count {
+    reloaded = kernel.inject_failure(frame_at(kernel, task, code))
+    migrated = kernel.inject_weakness(frame_at(kernel, task, heap))
+    lost = kernel.inject_failure(frame_at(kernel, task, heap))
+    check(reloaded.decision is :reload and migrated.decision is :migrate, "a page wasn't moved")
+    check(lost.mappings == 1 and lost.victims.size == 1, "a loss reached another task")
+    for signal in kernel.take_signals(task) { kernel.restore(task, signal.address, replica) }
+  }
+
+  report("incident among {task_count.with_commas()} tasks", start, 3 * incident_count)
+  check(kernel.usable_frames() == (1 << 21) - 3 * incident_count, "usable memory is off")
+  check(kernel.read(task, code, 4) == "code" and kernel.read(task, heap, 64) == replica, "bad data")
+}
+
+fn lose_a_page_of(task_count: Size) {
+  var kernel = Kernel.new(1)
+  first = kernel.spawn(Policy { timing: :immediate })
+  kernel.write(first, kernel.map_anonymous(first, 1), "shared")
+  for _ in 1..task_count { _ = kernel.fork(first) }
+
+  start = Clock.monotonic()
+  incident = kernel.inject_failure(0)
+  report("victim of a page that {task_count.with_commas()} tasks share", start, task_count)
+  check(incident.victims.count((_, harm) => harm is :ended) == task_count, "a user lived")
+}
+
+// Each server reads a file that's larger than its memory, while random frames fail.
+fn run_fleet(server_count: Size) {
+  var rng = random.new(1), page = [u8(0); 4096]
+  contents = rng.bytes(256 * page.size)
+  start = Clock.monotonic()
+  for _ in 0..server_count {
+    var kernel = Kernel.new(128)
+    task = kernel.spawn(Policy { timing: :immediate })
+    address = kernel.map_file(task, kernel.create_file(contents), :shared)
+    for access in 0..500 {
+      if access % 25 == 0 { kernel.inject_silent_failure(Frame(u32(rng.below(128)))) }
+      at = rng.below(256) * page.size
+      kernel.read_into(task, address + at, edit page)
+      check(page == contents[at..at + page.size], "a task read bad data")
+    }
+
+    check(kernel.incidents.all(incident => incident.victims.is_empty()), "a clean page did harm")
+  }
+
+  report("4 KiB read on {server_count.with_commas()} failing servers", start, server_count * 500)
+}
+
+fn frame_at(kernel: Kernel, task: TaskId, address: Int) -> Frame {
+  kernel.frame_of(task, address) else panic("that page is in memory")
+}
+
+fn report(what: Str, start: MonotonicTime, count: Int) {
+  Console.print("{(Clock.monotonic() - start).micros() * 1000 / count} ns per {what}")
+}
