@@ -7,16 +7,16 @@ pub type Health = sound | weak | broken
 // The largest is a gigantic page of 1 GiB.
 pub type PageSize = Int where 1 <= it <= 1 << 30
 
-// The host only commits memory to the part of `bytes` that has been written.
+// `bytes` only reaches as far as the highest frame that has been used, so a machine can be far
+// larger than its host.
 pub type Ram { bytes: List<u8>, health: List<Health>, pub readonly page_size: PageSize }
 
 pub fn Ram.new(count: FrameCount, page_size: PageSize) -> Ram {
-  Ram {
-    bytes: List.filled(count * page_size, u8(0)),
-    health: List.filled(count, Health.sound),
-    page_size,
-  }
+  Ram { bytes: [], health: List.filled(count, Health.sound), page_size }
 }
+
+// Has to be called before a frame's bytes are first used.
+pub fn Ram.provide(edit self, frame: Frame) { @bytes.grow_to((Int(frame) + 1) * @page_size, 0) }
 
 pub fn Ram.health_of(self, frame: Frame) -> Health { @health[Int(frame)] }
 
@@ -47,6 +47,9 @@ pub fn Ram.destroy(edit self, frame: Frame) {
   claim @is_broken(frame)
 
   if @is_broken(frame) { return }
-  for edit byte in @page(frame) { byte = ~byte }
+  if Int(frame) * @page_size < @bytes.size {
+    for edit byte in @page(frame) { byte = ~byte }
+  }
+
   @health[Int(frame)] = :broken
 }

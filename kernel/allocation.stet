@@ -19,6 +19,7 @@ fn Kernel.allocate(edit self, owner: Owner) -> Frame? {
   loop {
     match @frames.allocate() {
       some(frame) if @ram.health_of(frame) is :sound => {
+        @ram.provide(frame)
         @owners[Int(frame)] = owner
         return frame
       }

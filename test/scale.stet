@@ -15,6 +15,7 @@ fn main() {
   for task_count in [1_000, 1_000_000] { recover_among(task_count) }
   lose_a_page_of(1_000_000)
   run_fleet(5_000)
+  boot_a_large_server()
 }
 
 // One task's page fails over and over, while the other tasks mind their own.
@@ -79,6 +80,23 @@ fn run_fleet(server_count: Size) {
   }
 
   report("4 KiB read on {server_count.with_commas()} failing servers", start, server_count * 500)
+}
+
+// It has 256 GiB, which its host doesn't need to have.
+fn boot_a_large_server() {
+  count = 1 << 26
+  var kernel = Kernel.new(count)
+  task = kernel.spawn()
+  heap = kernel.map_anonymous(task, count)
+  kernel.write(task, heap, "data")
+  kernel.inject_silent_failure(Frame(u32(count - 1)))
+  _ = kernel.inject_weakness(frame_at(kernel, task, heap))
+
+  start = Clock.monotonic()
+  kernel.scrub()
+  report("GiB scrubbed", start, 256)
+  check(kernel.usable_frames() == count - 2, "usable memory is off")
+  check(kernel.read(task, heap, 4) == "data", "bad data")
 }
 
 fn frame_at(kernel: Kernel, task: TaskId, address: Int) -> Frame {
