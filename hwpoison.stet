@@ -34,6 +34,14 @@ pub type Kernel {
   pub readonly incidents: List<Incident> = [],
   pub readonly is_halted: Bool = false,
 }
+  // Nothing brings a retired frame back.
+  claim every pub method { stay_retired(old @frames, @frames) }
+
+spec fn stay_retired(before: Frames, after: Frames) -> Bool {
+  every frame: Frame {
+    if before.is_retired(frame) { after.is_retired(frame) }
+  }
+}
 
 type Owner = nobody | kernel | anonymous | file(FilePage)
 
@@ -89,7 +97,11 @@ pub fn Kernel.page_size(self) -> PageSize { @ram.page_size }
 pub fn Kernel.total_frames(self) -> Size { @frames.total() }
 
 // The frames that haven't been retired, whether they're free or in use.
-pub fn Kernel.usable_frames(self) -> Size { @frames.usable }
+pub fn Kernel.usable_frames(self) -> Size {
+  claim result == range_list(0, @total_frames()).count(n => not @is_retired(Frame(u32(n))))
+
+  @frames.usable
+}
 
 pub fn Kernel.free_frames(self) -> Size { @frames.free_count() }
 

@@ -14,6 +14,7 @@ pub fn Kernel.read_into(edit self, task: TaskId, address: Int, edit buffer: [u8]
   region = @region_for(task, address, buffer.size)
   var done = 0
   while done < buffer.size {
+    invariant stay_retired(old @frames, @frames)
     decreases buffer.size - done
 
     piece = @piece_at(address + done, buffer.size - done)
@@ -33,6 +34,7 @@ pub fn Kernel.write(edit self, task: TaskId, address: Int, bytes: [u8]) fails Er
   region = @region_for(task, address, bytes.size)
   var done = 0
   while done < bytes.size {
+    invariant stay_retired(old @frames, @frames)
     decreases bytes.size - done
 
     piece = @piece_at(address + done, bytes.size - done)
@@ -125,6 +127,8 @@ fn Kernel.touch(edit self, user: User, region: Region) -> View {
 
 // Returns none for a page that reads as zeros.
 fn Kernel.frame_to_read(edit self, user: User, region: Region) -> Frame? {
+  claim stay_retired(old @frames, @frames)
+
   match @touch(user, region) {
     :mapped(mapping) => mapping.frame
     :unwritten => none
@@ -135,6 +139,8 @@ fn Kernel.frame_to_read(edit self, user: User, region: Region) -> Frame? {
 }
 
 fn Kernel.frame_to_write(edit self, user: User, region: Region) -> Frame {
+  claim stay_retired(old @frames, @frames)
+
   match @touch(user, region) {
     :mapped(mapping) => match @owners[Int(mapping.frame)] {
       :anonymous if @users.is_alone(mapping.link) => mapping.frame

@@ -16,7 +16,17 @@ pub fn Kernel.free_kernel_frame(edit self, frame: Frame) fails Error {
 // Returns a sound frame, which still holds whatever its last owner left in it. On the way it may
 // evict clean pages and retire damaged frames, but it never harms a task.
 fn Kernel.allocate(edit self, owner: Owner) -> Frame? {
+  claim if result is some(frame) {
+    not (old self).is_retired(frame) and not @is_retired(frame) and @ram.health_of(frame) is :sound
+  }
+
+  claim nobody_ended(old @tasks, @tasks)
+  claim stay_retired(old @frames, @frames)
+
   loop {
+    invariant stay_retired(old @frames, @frames)
+    invariant nobody_ended(old @tasks, @tasks)
+
     match @frames.allocate() {
       some(frame) if @ram.health_of(frame) is :sound => {
         @ram.provide(frame)

@@ -4,6 +4,12 @@ part of hwpoison
 // Destroys a frame's contents and reports it to the kernel, as a machine check does. Returns the
 // record as it stands when recovery ends.
 pub fn Kernel.inject_failure(edit self, frame: Frame) -> Incident fails Error {
+  claim fails == (old @is_halted or Int(frame) >= old @total_frames())
+  claim if succeeds { @is_retired(frame) }
+  claim if succeeds and (old self).holds_clean_page(frame) {
+    nobody_ended(old @tasks, @tasks) and not @is_halted
+  }
+
   @check_frame(frame)
   @ram.destroy(frame)
   id = @recover(frame, :report)
@@ -12,6 +18,11 @@ pub fn Kernel.inject_failure(edit self, frame: Frame) -> Incident fails Error {
 
 // Reports that a frame keeps needing correction. Its contents are still good.
 pub fn Kernel.inject_weakness(edit self, frame: Frame) -> Incident fails Error {
+  claim fails == (old @is_halted or Int(frame) >= old @total_frames())
+  claim if succeeds and not (old @ram).is_broken(frame) {
+    nobody_ended(old @tasks, @tasks) and not @is_halted
+  }
+
   @check_frame(frame)
   @ram.weaken(frame)
   id = @recover(frame, :report)
@@ -30,6 +41,8 @@ pub fn Kernel.inject_silent_failure(edit self, frame: Frame) fails Error {
 pub fn Kernel.scrub(edit self) fails Error {
   @check_up()
   for number in 0..@total_frames() {
+    invariant stay_retired(old @frames, @frames)
+
     frame = Frame(u32(number))
     if @ram.health_of(frame) is :sound or @is_retired(frame) { continue }
     _ = @recover(frame, :scrub)
@@ -57,6 +70,15 @@ fn Kernel.contents_of(self, frame: Frame) -> Contents {
 }
 
 fn Kernel.recover(edit self, frame: Frame, discovery: Discovery) -> IncidentId {
+  // However the damage came to light, nobody pays for data that can still be had.
+  claim if (old self).can_be_saved(frame) {
+    nobody_ended(old @tasks, @tasks) and @is_halted == old @is_halted
+  }
+
+  // A destroyed frame doesn't stay in service.
+  claim if (old @ram).is_broken(frame) { @is_retired(frame) }
+  claim stay_retired(old @frames, @frames)
+
   id = @record(frame, @contents_of(frame), discovery)
   match @incidents[Int(id)].decision {
     :ignore | :retire | :watch => {}
@@ -71,6 +93,8 @@ fn Kernel.recover(edit self, frame: Frame, discovery: Discovery) -> IncidentId {
 
 // Moves a page to another frame. It's copied if its frame is only weak, and else read from disk.
 fn Kernel.relocate(edit self, frame: Frame, id: IncidentId) {
+  claim stay_retired(old @frames, @frames)
+
   owner = @owners[Int(frame)]
   contents = @incidents[Int(id)].contents
 
@@ -113,6 +137,8 @@ fn Kernel.move_users(edit self, from: Frame, to: Frame) -> Size {
 }
 
 fn Kernel.lose(edit self, frame: Frame, id: IncidentId) {
+  claim stay_retired(old @frames, @frames)
+
   // Every user is cut off before any is ended, or the last to end would free the frame.
   users = @unmap_users(frame)
   @incidents[Int(id)].mappings = users.size
@@ -125,6 +151,8 @@ fn Kernel.lose(edit self, frame: Frame, id: IncidentId) {
   }
 
   for user in users {
+    invariant stay_retired(old @frames, @frames)
+
     harm = @task(user.task).policy.harm_at_loss()
     if harm is :warned {
       @task(user.task).signals.push(Signal { incident: id, address: user.page * @page_size() })
@@ -142,6 +170,8 @@ fn Kernel.signal_touch(edit self, task: TaskId, id: IncidentId) -> Error {
 
 // Only this ends a task for an incident, so the record can't leave one out.
 fn Kernel.inflict(edit self, harm: Harm, task: TaskId, id: IncidentId) {
+  claim stay_retired(old @frames, @frames)
+
   @incidents[Int(id)].victims[task] = harm
   match harm {
     :deferred | :warned => {}
@@ -152,8 +182,25 @@ fn Kernel.inflict(edit self, harm: Harm, task: TaskId, id: IncidentId) {
 
 // This is the one case that visits every task, since every task suffers.
 fn Kernel.halt(edit self, id: IncidentId) {
+  claim stay_retired(old @frames, @frames)
+
   @is_halted = true
   for number in 0..@tasks.size {
+    invariant stay_retired(old @frames, @frames)
+
     if @tasks[number].status is :running { @inflict(:halted, TaskId(number), id) }
   }
+}
+
+// Whether a frame's data outlives its damage: it can still be read, or the disk has a sound copy.
+spec fn Kernel.can_be_saved(self, frame: Frame) -> Bool {
+  not @ram.is_broken(frame) or @holds_clean_page(frame)
+}
+
+spec fn Kernel.holds_clean_page(self, frame: Frame) -> Bool {
+  @owners[Int(frame)] is :file(page) and @block(page) is :clean(_, _)
+}
+
+spec fn nobody_ended(before: [Task], after: [Task]) -> Bool {
+  after.size == before.size and every at, task in before { after[at].status == task.status }
 }
