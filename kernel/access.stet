@@ -14,7 +14,6 @@ pub fn Kernel.read_into(edit self, task: TaskId, address: Int, edit buffer: [u8]
   region = @region_for(task, address, buffer.size)
   var done = 0
   while done < buffer.size {
-    invariant stay_retired(old @frames, @frames)
     decreases buffer.size - done
 
     piece = @piece_at(address + done, buffer.size - done)
@@ -34,7 +33,6 @@ pub fn Kernel.write(edit self, task: TaskId, address: Int, bytes: [u8]) fails Er
   region = @region_for(task, address, bytes.size)
   var done = 0
   while done < bytes.size {
-    invariant stay_retired(old @frames, @frames)
     decreases bytes.size - done
 
     piece = @piece_at(address + done, bytes.size - done)

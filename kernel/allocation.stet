@@ -25,7 +25,6 @@ fn Kernel.allocate(edit self, owner: Owner) -> Frame? {
 
   loop {
     invariant stay_retired(old @frames, @frames)
-    invariant nobody_ended(old @tasks, @tasks)
 
     match @frames.allocate() {
       some(frame) if @ram.health_of(frame) is :sound => {

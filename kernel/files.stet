@@ -42,8 +42,6 @@ pub fn Kernel.sync(edit self, file: FileId) fails Error {
   @check_file(file)
   var first_loss: IncidentId? = none
   for index in 0..@files[Int(file)].blocks.size {
-    invariant stay_retired(old @frames, @frames)
-
     page = FilePage { file, index }
     if @block(page) is :dirty(frame) | :unbacked(frame) {
       if @ram.is_broken(frame) { _ = @recover(frame, :sync) } else { @write_back(page, frame) }

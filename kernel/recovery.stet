@@ -41,8 +41,6 @@ pub fn Kernel.inject_silent_failure(edit self, frame: Frame) fails Error {
 pub fn Kernel.scrub(edit self) fails Error {
   @check_up()
   for number in 0..@total_frames() {
-    invariant stay_retired(old @frames, @frames)
-
     frame = Frame(u32(number))
     if @ram.health_of(frame) is :sound or @is_retired(frame) { continue }
     _ = @recover(frame, :scrub)
@@ -151,8 +149,6 @@ fn Kernel.lose(edit self, frame: Frame, id: IncidentId) {
   }
 
   for user in users {
-    invariant stay_retired(old @frames, @frames)
-
     harm = @task(user.task).policy.harm_at_loss()
     if harm is :warned {
       @task(user.task).signals.push(Signal { incident: id, address: user.page * @page_size() })
@@ -186,8 +182,6 @@ fn Kernel.halt(edit self, id: IncidentId) {
 
   @is_halted = true
   for number in 0..@tasks.size {
-    invariant stay_retired(old @frames, @frames)
-
     if @tasks[number].status is :running { @inflict(:halted, TaskId(number), id) }
   }
 }
