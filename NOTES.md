@@ -17,3 +17,20 @@
 5. Copying a weakening page away changes no byte and harms no task.
 6. Every incident has a record, which names all the tasks that suffered and no others.
 7. Recovery visits only the damaged page's users, however many other tasks there are.
+
+## Other rules
+- A page's users are the tasks that have it in their page tables. A task that maps a file's page but
+  hasn't touched it, or hasn't since it was evicted, hears of its loss on a touch, whatever its policy.
+- A halt is the one exception to rule 7: its record lists every running task. After it, every call
+  that would change the kernel fails with `:halted`.
+- An error destroys a whole frame, and not just one cache line of it.
+- Running out of memory fails the access and ends no task. Only clean pages are evicted, oldest
+  first, so changed pages fill memory until they're synced.
+- An access outside a region fails and ends no task.
+- Anonymous memory that has never been written has no frame, so it can't be lost.
+- A private mapping shows the file's changes, and shares its losses, until the task writes that page.
+- A fork inherits its parent's lost pages, and joins an incident's victims only when it touches one.
+- A signal stays queued even if its page is restored meanwhile, and `restore` then fails with
+  `:not_lost`.
+- A restored page of a file counts as changed until it's synced.
+- A bad disk block isn't a memory incident, and gets no record of its own.

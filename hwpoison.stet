@@ -12,8 +12,6 @@ import ./core/ram { Ram }
 
 part kernel/access, kernel/allocation, kernel/files, kernel/incidents, kernel/recovery, kernel/tasks
 
-pub type Harm = policy.Harm
-
 pub type Frame = frames.Frame
 pub type FrameCount = frames.FrameCount
 pub type PageSize = ram.PageSize
@@ -22,6 +20,7 @@ pub type Contents = policy.Contents
 pub type Decision = policy.Decision
 pub type Policy = policy.Policy
 pub type Timing = policy.Timing
+pub type Harm = policy.Harm
 
 pub type Kernel {
   ram: Ram,
