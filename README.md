@@ -45,7 +45,7 @@ demo/main.stet tells a longer story: `stet build demo/main.stet -o tmp/demo && t
 | Nothing, as it's already retired | `ignore` | `ignore` |
 
 A dropped page is reloaded on its next touch. A watched frame stays in use until it's freed or can be
-moved. Every other damaged frame is retired at once.
+moved. Every other damaged frame is retired as soon as its damage is found.
 
 When data is lost, each user's `Policy` says what happens to it:
 
@@ -70,8 +70,8 @@ Every read or write of a lost page fails with `:data_lost`, until a task calls `
 | See what happened | `incidents`, `incident`, `is_halted`, `is_retired`, `total_frames`, `usable_frames`, `free_frames` |
 
 A `Kernel` is a plain value that uses no ports, so the same calls always give the same results, and a
-fleet is a list of them. It takes host memory for the frames that it has used, for its files, and for
-up to 50 bytes of bookkeeping a frame. Incidents and the statuses of ended tasks are kept for good.
+fleet is a list of them. It takes host memory for its files, its page tables and the frames that it
+has used, plus about 40 bytes for every frame. Incidents and the statuses of ended tasks are kept for good.
 
 An incident on a page with one user takes about 0.1 µs, plus the time to copy the page, whether the
 machine has a thousand tasks or a million. test/scale.stet measures that.
