@@ -55,6 +55,15 @@ test "a lost page stays lost after a signal, a write or a fork" {
   expect kernel.incidents[0].victims == Map.of_pairs([(parent, Harm.warned), (child, :warned)])
 }
 
+test "a fork doesn't get the signals that are queued for its parent" {
+  var kernel = Kernel.new(1)
+  (parent, heap) = task_with_data(edit kernel, warned_at_once)
+  _ = kernel.inject_failure(0)
+  child = kernel.fork(parent)
+  expect kernel.take_signals(child).is_empty()
+  expect kernel.take_signals(parent) == [Signal { incident: 0, address: heap }]
+}
+
 test "losing the kernel's own memory halts the machine" {
   var kernel = Kernel.new(4)
   (task, heap) = task_with_data(edit kernel)

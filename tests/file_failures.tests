@@ -31,7 +31,7 @@ test "a clean page costs no life even when there's no room to reload it" {
   _ = kernel.read(task, address, 1)
 
   incident = kernel.inject_failure(frame_at(kernel, task, address))
-  expect incident.decision == :drop and incident.victims.is_empty()
+  expect incident.decision == :drop and incident.mappings == 1 and incident.victims.is_empty()
   expect kernel.read(task, address, 4) fails :out_of_memory
   kernel.exit(hog)
   expect kernel.read(task, address, 4) == "code"
@@ -102,4 +102,35 @@ test "a bad disk copy of a page that isn't cached gives an error, and no signal"
   kernel.inject_disk_failure(FilePage { file, index: 0 })
   expect kernel.read(task, address, 1) fails :disk_error
   expect kernel.status(task) == :running
+}
+
+test "each page of each file has its own copy on disk" {
+  var kernel = Kernel.new(8, page_size: 2)
+  task = kernel.spawn(dies_at_once)
+  files = ["a0a1", "b0b1", "c0c1"].map(contents => kernel.create_file(contents))
+  addresses = files.map(file => kernel.map_file(task, file, :shared))
+  kernel.write(task, addresses[1] + 2, "B")
+  kernel.sync(files[1])
+  kernel.inject_disk_failure(FilePage { file: files[2], index: 0 })
+
+  incident = kernel.inject_failure(frame_at(kernel, task, addresses[1] + 2))
+  expect "{incident}" == "#0 frame 0 (clean_file, file 1 page 1) destroyed: reloaded from disk"
+  expect kernel.read(task, addresses[0], 4) == "a0a1"
+  expect kernel.read(task, addresses[1], 4) == "b0B1"
+  expect kernel.read(task, addresses[2], 2) fails :disk_error
+  expect kernel.read(task, addresses[2] + 2, 2) == "c1"
+}
+
+test "a sync reports the lost page that comes first in the file" {
+  var kernel = Kernel.new(3, page_size: 1)
+  file = kernel.create_file("abc")
+  task = kernel.spawn()
+  address = kernel.map_file(task, file, :shared)
+  kernel.write(task, address, "xyz")
+  order = each([0, 1, 2], [2, 0, 1], [2, 1, 0])
+  for index in order {
+    _ = kernel.inject_failure(frame_at(kernel, task, address + index))
+  }
+
+  expect kernel.sync(file) fails :data_lost(id) and Int(id) == order.find(0)
 }

@@ -21,6 +21,15 @@ test "the task that trips over silent damage gets no data, whatever its policy" 
   expect kernel.usable_frames() == 2 and kernel.free_frames() == 2
 }
 
+test "the record names the task that found the damage, and not another of the page's users" {
+  var kernel = Kernel.new(1)
+  (parent, heap) = task_with_data(edit kernel, warned_on_touch)
+  finder = each([parent, kernel.fork(parent), kernel.fork(parent)])
+  kernel.inject_silent_failure(0)
+  expect kernel.read(finder, heap, 1) fails :data_lost(0)
+  expect kernel.incidents[0].discovery == :touch(finder)
+}
+
 test "a write to a silently damaged clean page reloads it first" {
   var kernel = Kernel.new(2)
   file = kernel.create_file("code")

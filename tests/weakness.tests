@@ -1,4 +1,4 @@
-import hwpoison { FilePage, Kernel }
+import hwpoison { Contents, FilePage, Kernel }
 import ./helpers { dies_at_once, frame_at, task_with_data }
 
 test "a weakening page is copied away, and its forks still share it" {
@@ -29,6 +29,27 @@ test "a file's page is as clean or dirty after it's copied away as before" {
   expect first.decision == :migrate
   expect kernel.read(task, address, 3) == if change == "memory" { "new" } else { "old" }
   expect kernel.inject_failure(frame_at(kernel, task, address)).contents == first.contents
+}
+
+test "a clean page is evicted to make room for a weakening page that has no other copy" {
+  var kernel = Kernel.new(2, page_size: 4)
+  task = kernel.spawn(dies_at_once)
+  code = kernel.map_file(task, kernel.create_file("code"), :private)
+  file = kernel.create_file("data")
+  kind = each(Contents.anonymous, :dirty_file, :unbacked_file)
+  address = kernel.map_file(task, file, if kind is :anonymous { :private } else { :shared })
+  _ = kernel.read(task, address, 1)
+  if kind is :unbacked_file {
+    kernel.inject_disk_failure(FilePage { file, index: 0 })
+  } else {
+    kernel.write(task, address, "data")
+  }
+
+  _ = kernel.read(task, code, 1)
+  expect kernel.free_frames() == 0
+  incident = kernel.inject_weakness(frame_at(kernel, task, address))
+  expect incident.contents == kind and incident.decision == :migrate
+  expect kernel.frame_of(task, code) is none and kernel.read(task, address, 4) == "data"
 }
 
 test "a weakening page with nowhere to go stays in use, and is retired once it's freed" {
