@@ -36,6 +36,11 @@ pub type Kernel {
   // Nothing brings a retired frame back.
   claim every pub method { stay_retired(old @frames, @frames) }
 
+  // A halted machine refuses every call that could change it.
+  claim every pub method {
+    if old @is_halted { fails :halted and identical(self, old self) }
+  }
+
 spec fn stay_retired(before: Frames, after: Frames) -> Bool {
   every frame: Frame {
     if before.is_retired(frame) { after.is_retired(frame) }
