@@ -3,24 +3,32 @@
 // The model has no cache, sharing or reverse links. It keeps a separate value for each page of each
 // task, and finds a frame's users the slow way, by asking about every one of those pages.
 import hwpoison { Error, FileId, FilePage, Frame, Harm, Incident, Kernel, Policy, Sharing }
-import hwpoison { IncidentId, Status, TaskId }
+import hwpoison { Contents, Discovery, IncidentId, Signal, Status, TaskId }
 import random
 
 const frame_count = 14
 const file_page_count = 4
+const file_contents: List<Text> = ["a0b1c2d3", "e4f5g6h7"]
 
 // A page is two bytes, and a write changes one, so that a partial write has something to keep.
 type Data = good([u8; 2]) | destroyed(Frame) | unreadable
 
-// `own` is none while the page shows the file's data.
+// `own` is none while the page shows a file's data, which is at `index` in the world's `blocks`.
 type Page { address: Int, index: Int, own: Data?, is_shared: Bool }
-type Task { policy: Policy, status: Status = :running, pages: List<Page> = [] }
-type Block { data: Data, is_backed: Bool }
+
+type Task {
+  policy: Policy,
+  status: Status = :running,
+  pages: List<Page> = [],
+  signals: List<Signal> = [],
+}
+
+type Block { page: FilePage, data: Data, is_backed: Bool = true, is_changed: Bool = false }
 type User { task: Int, address: Int }
 
 type World {
   kernel: Kernel,
-  file: FileId,
+  files: List<FileId>,
   rng: random.Rng,
   blocks: List<Block>,
   tasks: List<Task> = [],
@@ -29,23 +37,35 @@ type World {
   destroyed: Set<Frame> = Set(),
   retired: Set<Frame> = Set(),
   victims: List<Map<TaskId, Harm>> = [],
-  users: Map<Frame, List<User>> = Map(),  // As they were before the current step.
+  cause: Discovery? = none,  // How the current step can come upon a damaged page that's in use.
+
+  // These are as they were before the current step.
+  users: Map<Frame, List<User>> = Map(),
+  cache: Map<Frame, Block> = Map(),
 }
 
 fn run(seed: Int) -> List<Incident> {
   var kernel = Kernel.new(frame_count, page_size: 2)
-  file = kernel.create_file("a0b1c2d3")
-  blocks = List.filled_by(file_page_count, index => {
-    Block { data: :good([u8(97 + index), u8(48 + index)]), is_backed: true }
-  })
+  var files = List<FileId>(), blocks = List<Block>()
+  for contents in file_contents {
+    file = kernel.create_file(contents)
+    files.push(file)
+    for index in 0..file_page_count {
+      bytes = [contents[2 * index], contents[2 * index + 1]]
+      blocks.push(Block { page: FilePage { file, index }, data: :good(bytes) })
+    }
+  }
 
-  var world = World { kernel, file, rng: random.new(seed), blocks }
+  var world = World { kernel, files, rng: random.new(seed), blocks }
   for _ in 0..250 {
     world.step()
     world.check_records()
     if world.kernel.is_halted { break }
     world.check_frames()
+    world.cause = none
   }
+
+  for task in world.running() { world.take_signals(task) }
 
   world.kernel.incidents
 }
@@ -63,19 +83,20 @@ fn World.step(edit self) {
     }
     9..=13 => if @tasks[task].pages.size < 10 { @map(task) } else { @unmap(task) }
     14 => @unmap(task)
-    15..=17 => @sync()
-    18 => @spoil_disk(@rng.below(file_page_count))
+    15..=17 => @sync(@files[@rng.below(@files.size)])
+    18 => @spoil_disk(@rng.below(@blocks.size))
     19..=20 => @report_failure(frame)
     21..=22 => {
       @destroy(frame)
       @kernel.inject_silent_failure(frame)
     }
-    23..=24 => {
-      @damaged.add(frame)
-      _ = @kernel.inject_weakness(frame)
+    23..=24 => @report_weakness(frame)
+    25 => {
+      @cause = :scrub
+      @kernel.scrub()
     }
-    25 => @kernel.scrub()
     26 => @hold_or_free()
+    27 => @take_signals(task)
     else => if not @tasks[task].pages.is_empty() {
       at = @rng.below(@tasks[task].pages.size)
       match @rng.below(8) {
@@ -115,15 +136,17 @@ fn World.fork(edit self, parent: Int) {
 fn World.map(edit self, task: Int) {
   is_file = @rng.chance(0.6)
   is_shared = is_file and @rng.chance(0.6)
+  file = @rng.below(@files.size)
   start = if is_file {
-    @kernel.map_file(TaskId(task), @file, if is_shared { Sharing.shared } else { :private })
+    @kernel.map_file(TaskId(task), @files[file], if is_shared { Sharing.shared } else { :private })
   } else {
     @kernel.map_anonymous(TaskId(task), file_page_count)
   }
 
   own: Data? = if is_file { none } else { Data.good([0, 0]) }
-  for index in 0..file_page_count {
-    @tasks[task].pages.push(Page { address: start + 2 * index, index, own, is_shared })
+  for at in 0..file_page_count {
+    index = file * file_page_count + at
+    @tasks[task].pages.push(Page { address: start + 2 * at, index, own, is_shared })
   }
 }
 
@@ -147,21 +170,25 @@ fn World.data(self, task: Int, at: Int) -> Data {
 fn World.store(edit self, task: Int, at: Int, bytes: [u8; 2]) {
   page = @tasks[task].pages[at]
   if page.is_shared {
-    @blocks[page.index] = Block { data: :good(bytes), is_backed: false }
+    edit block = @blocks[page.index]
+    block = Block { page: block.page, data: :good(bytes), is_backed: false, is_changed: true }
   } else {
     @tasks[task].pages[at].own = Data.good(bytes)
   }
 }
 
 fn World.read(edit self, task: Int, at: Int) {
-  bytes = @kernel.read(TaskId(task), @tasks[task].pages[at].address, 2) catch error {
+  @cause = :touch(TaskId(task))
+  var bytes = [u8('?'); 2]
+  @kernel.read_into(TaskId(task), @tasks[task].pages[at].address, edit bytes) catch error {
     return @check_refusal(task, at, error)
   }
 
-  expect @data(task, at) == :good([bytes[0], bytes[1]])
+  expect @data(task, at) == :good(bytes)
 }
 
 fn World.write(edit self, task: Int, at: Int) {
+  @cause = :touch(TaskId(task))
   byte = u8(@rng.below(256))
   @kernel.write(TaskId(task), @tasks[task].pages[at].address, [byte]) catch error {
     return @check_refusal(task, at, error)
@@ -188,20 +215,32 @@ fn World.restore(edit self, task: Int, at: Int) {
   @store(task, at, bytes)
 }
 
-fn World.sync(edit self) {
-  var has_failed = false
-  @kernel.sync(@file) catch error {
-    expect error is :data_lost(_)
-    has_failed = true
+fn World.sync(edit self, file: FileId) {
+  @cause = :sync
+  var reported: Data? = none
+  @kernel.sync(file) catch error {
+    :data_lost(id) = error else panic("a sync failed with: {error}")
+    reported = Data.destroyed(@kernel.incidents[Int(id)].frame)
   }
 
-  expect has_failed == @blocks.any(block => block.data is :destroyed(_))
-  for edit block in @blocks { block.is_backed = block.data is :good(_) }
+  first_loss = @blocks.first_where(block => block.page.file == file and block.data is :destroyed(_))
+  expect reported == first_loss?.data
+  for edit block in @blocks {
+    if block.page.file == file and block.data is :good(_) {
+      block.is_backed = true
+      block.is_changed = false
+    }
+  }
 }
 
-fn World.cached(self, index: Int) -> Frame? {
-  @kernel.cached_frame(FilePage { file: @file, index })
+fn World.take_signals(edit self, task: Int) {
+  caught = @kernel.take_signals(TaskId(task)).map(it => (Int(it.incident), it.address))
+  expect caught.map(it => it.0).is_sorted()
+  expect caught.sorted() == @tasks[task].signals.map(it => (Int(it.incident), it.address)).sorted()
+  @tasks[task].signals.clear()
 }
+
+fn World.cached(self, index: Int) -> Frame? { @kernel.cached_frame(@blocks[index].page) }
 
 fn World.spoil_disk(edit self, index: Int) {
   if @blocks[index].is_backed {
@@ -212,14 +251,14 @@ fn World.spoil_disk(edit self, index: Int) {
   }
 
   @blocks[index].is_backed = false
-  @kernel.inject_disk_failure(FilePage { file: @file, index })
+  @kernel.inject_disk_failure(@blocks[index].page)
 }
 
 // Data is lost as soon as its only copy is destroyed, whether or not the kernel has noticed.
 fn World.destroy(edit self, frame: Frame) {
   @damaged.add(frame)
   @destroyed.add(frame)
-  for index in 0..file_page_count {
+  for index in 0..@blocks.size {
     if @cached(index) == frame and not @blocks[index].is_backed {
       @blocks[index].data = :destroyed(frame)
     }
@@ -233,12 +272,21 @@ fn World.destroy(edit self, frame: Frame) {
 }
 
 fn World.report_failure(edit self, frame: Frame) {
+  @cause = :report
   @destroy(frame)
   is_news = not @retired.has(frame)
   incident = @kernel.inject_failure(frame)
   expect incident.frame == frame and @kernel.is_retired(frame)
+  if incident.decision is :drop { @check_no_room() }
   expect (incident.decision is :halt) == @held.has(frame)
   expect (incident.decision is :signal) == (is_news and @is_loss(frame))
+}
+
+fn World.report_weakness(edit self, frame: Frame) {
+  @cause = :report
+  @damaged.add(frame)
+  incident = @kernel.inject_weakness(frame)
+  if incident.decision is :watch | :drop and not @held.has(frame) { @check_no_room() }
 }
 
 fn World.is_loss(self, frame: Frame) -> Bool {
@@ -261,7 +309,12 @@ fn World.check_refusal(edit self, task: Int, at: Int, error: Error) {
 }
 
 fn World.check_out_of_memory(self, error: Error) {
-  expect error == :out_of_memory and @kernel.free_frames() == 0
+  expect error == :out_of_memory
+  @check_no_room()
+}
+
+fn World.check_no_room(self) {
+  expect @kernel.free_frames() == 0
   for index, block in @blocks { expect not block.is_backed or @cached(index) is none }
 }
 
@@ -273,7 +326,6 @@ fn World.signal(edit self, task: Int, id: Int) {
 
 // Works out who should have suffered for each incident that the model hasn't seen yet.
 fn World.follow_new_incidents(edit self) {
-  var warnings = List<(Int, Int, Int)>()
   for incident in copy @kernel.incidents[@victims.size..] {
     id = @victims.size
     frame = incident.frame
@@ -281,6 +333,7 @@ fn World.follow_new_incidents(edit self) {
     expect incident.id == IncidentId(id) and @damaged.has(frame)
     expect (incident.decision is :ignore) == @retired.has(frame)
     expect (incident.damage is :destroyed) == @destroyed.has(frame)
+    @check_details(incident)
     if incident.decision is :watch { expect not @destroyed.has(frame) } else { @retired.add(frame) }
 
     if incident.decision is :halt {
@@ -293,24 +346,47 @@ fn World.follow_new_incidents(edit self) {
 
     if incident.decision is :signal {
       expect @is_loss(frame)
-      users = (@users.get(frame) else []).filter(user => @tasks[user.task].status is :running)
-      expect incident.mappings == users.size
-      for user in users {
+      for user in @running_users(frame) {
         @victims[id][TaskId(user.task)] = :deferred
         if @tasks[user.task].policy.timing is :immediate {
           @signal(user.task, id)
-          warnings.push((user.task, id, user.address))
+          @tasks[user.task].signals.push(Signal { incident: incident.id, address: user.address })
         }
       }
     }
   }
+}
 
-  if @kernel.is_halted { return }
-  for task in @running() {
-    if @kernel.status(TaskId(task)) is not :running { continue }  // Its touch may have ended it.
-    caught = @kernel.take_signals(TaskId(task)).map(it => (task, Int(it.incident), it.address))
-    expect caught.sorted() == warnings.filter(warning => warning.0 == task).sorted()
+// A record says how the damage was found, what the frame held, and how many mappings it had.
+fn World.check_details(self, incident: Incident) {
+  if incident.discovery is :allocation | :release {
+    expect incident.contents == :unused and incident.file_page is none and incident.mappings == 0
+    return
   }
+
+  frame = incident.frame
+  users = @running_users(frame)
+  block = @cache.get(frame)
+  expect incident.discovery == @cause and incident.file_page == block?.page
+  expect incident.mappings == if incident.decision is :watch { 0 } else { users.size }
+
+  contents: Contents = if block is some(it) {
+    if it.is_backed { :clean_file } else if it.is_changed { :dirty_file } else { :unbacked_file }
+  } else if @held.has(frame) {
+    :kernel
+  } else if not users.is_empty() {
+    :anonymous
+  } else if @retired.has(frame) {
+    :retired
+  } else {
+    :unused
+  }
+
+  expect incident.contents == contents
+}
+
+fn World.running_users(self, frame: Frame) -> List<User> {
+  (@users.get(frame) else []).filter(user => @tasks[user.task].status is :running)
 }
 
 fn World.check_records(edit self) {
@@ -330,11 +406,12 @@ fn World.check_frames(edit self) {
     }
   }
 
-  var in_use = Set.of(@users.keys() + @held)
-  for index in 0..file_page_count {
-    if @cached(index) is some(frame) { in_use.add(frame) }
+  @cache.clear()
+  for index in 0..@blocks.size {
+    if @cached(index) is some(frame) { @cache[frame] = @blocks[index] }
   }
 
+  in_use = Set.of(@users.keys() + @cache.keys() + @held)
   expect not in_use.has_any(@retired)
   expect in_use.size + @kernel.free_frames() + @retired.size == frame_count
 }
@@ -344,7 +421,7 @@ test "the kernel agrees with the model" (seed: u32) { _ = run(seed) }
 test "those runs reach every decision, discovery and kind of page" {
   set_time_limit(120s)
   var seen = Set<Text>()
-  for seed in 0..150 {
+  for seed in 0..400 {
     for incident in run(seed) {
       seen.add("decision {incident.decision.name}")
       seen.add("{incident.contents.name} {incident.damage.name}")
