@@ -59,10 +59,8 @@ fn run(seed: Int) -> List<Incident> {
   var world = World { kernel, files, rng: random.new(seed), blocks }
   for _ in 0..250 {
     world.step()
-    world.check_records()
+    world.check()
     if world.kernel.is_halted { break }
-    world.check_frames()
-    world.cause = none
   }
 
   for task in world.running() { world.take_signals(task) }
@@ -99,9 +97,11 @@ fn World.step(edit self) {
     27 => @take_signals(task)
     else => if not @tasks[task].pages.is_empty() {
       at = @rng.below(@tasks[task].pages.size)
-      match @rng.below(8) {
-        0..=3 => @read(task, at)
-        4..=6 => @write(task, at)
+      match @rng.below(10) {
+        0..=3 => _ = @read(task, at)
+        4..=6 => _ = @write(task, at, [u8(@rng.below(256))])
+        7 => @read_across(task, at)
+        8 => @write_across(task, at)
         else => @restore(task, at)
       }
     }
@@ -177,25 +177,70 @@ fn World.store(edit self, task: Int, at: Int, bytes: [u8; 2]) {
   }
 }
 
-fn World.read(edit self, task: Int, at: Int) {
+// Reads one page. This and `write` return the access's failure, if it has one.
+fn World.read(edit self, task: Int, at: Int) -> Error? {
   @cause = :touch(TaskId(task))
   var bytes = [u8('?'); 2]
   @kernel.read_into(TaskId(task), @tasks[task].pages[at].address, edit bytes) catch error {
-    return @check_refusal(task, at, error)
+    @check_refusal(task, at, error)
+    return error
   }
 
   expect @data(task, at) == :good(bytes)
+  none
 }
 
-fn World.write(edit self, task: Int, at: Int) {
+// Writes one or both of a page's bytes.
+fn World.write(edit self, task: Int, at: Int, bytes: [u8]) -> Error? {
   @cause = :touch(TaskId(task))
-  byte = u8(@rng.below(256))
-  @kernel.write(TaskId(task), @tasks[task].pages[at].address, [byte]) catch error {
-    return @check_refusal(task, at, error)
+  @kernel.write(TaskId(task), @tasks[task].pages[at].address, bytes) catch error {
+    @check_refusal(task, at, error)
+    return error
   }
 
   :good(before) = @data(task, at) else panic("a write went through to a lost page")
-  @store(task, at, [byte, before[1]])
+  @store(task, at, [bytes[0], bytes.get(1) else before[1]])
+  none
+}
+
+// A read of the rest of a region has to end just as reading it a page at a time does.
+fn World.read_across(edit self, task: Int, from: Int) {
+  count = file_page_count - from % file_page_count
+  var twin = copy @kernel, twin_failure: Error? = none
+  var buffer = List.filled(2 * count, u8('?')), expected = copy buffer
+  twin.read_into(TaskId(task), @tasks[task].pages[from].address, edit buffer) catch error {
+    twin_failure = error
+  }
+
+  var failure: Error? = none
+  for done in 0..count {
+    failure = @read(task, from + done)
+    if failure is not none { break }
+    if @data(task, from + done) is :good(bytes) { expected[2 * done..][..2].copy_from(bytes) }
+    @check()
+  }
+
+  expect twin_failure == failure and buffer == expected
+  @kernel = twin  // The run goes on with it, so any other difference shows too.
+}
+
+fn World.write_across(edit self, task: Int, from: Int) {
+  count = file_page_count - from % file_page_count
+  bytes = @rng.bytes(2 * count - 1)
+  var twin = copy @kernel, twin_failure: Error? = none
+  twin.write(TaskId(task), @tasks[task].pages[from].address, bytes) catch error {
+    twin_failure = error
+  }
+
+  var failure: Error? = none
+  for done in 0..count {
+    failure = @write(task, from + done, bytes[2 * done..].first_items(2))
+    if failure is not none { break }
+    @check()
+  }
+
+  expect twin_failure == failure
+  @kernel = twin
 }
 
 fn World.restore(edit self, task: Int, at: Int) {
@@ -387,6 +432,12 @@ fn World.check_details(self, incident: Incident) {
 
 fn World.running_users(self, frame: Frame) -> List<User> {
   (@users.get(frame) else []).filter(user => @tasks[user.task].status is :running)
+}
+
+fn World.check(edit self) {
+  @check_records()
+  if not @kernel.is_halted { @check_frames() }
+  @cause = none
 }
 
 fn World.check_records(edit self) {
