@@ -7,6 +7,7 @@ pub module
 
 import ./core/chains { Chains, Link }
 import ./core/frames { Frames }
+import ./core/pages { Pages }
 import ./core/policy
 import ./core/ram { Ram }
 
@@ -14,7 +15,7 @@ part kernel/access, kernel/allocation, kernel/files, kernel/incidents, kernel/re
 
 pub type Frame = frames.Frame
 pub type FrameCount = frames.FrameCount
-pub type PageSize = ram.PageSize
+pub type PageSize = pages.PageSize
 pub type Damage = policy.Damage
 pub type Contents = policy.Contents
 pub type Decision = policy.Decision
@@ -96,7 +97,7 @@ pub fn Kernel.new(frame_count: FrameCount, page_size: PageSize = 4096) -> Kernel
   }
 }
 
-pub fn Kernel.page_size(self) -> PageSize { @ram.page_size }
+pub fn Kernel.page_size(self) -> PageSize { @ram.page_size() }
 
 pub fn Kernel.total_frames(self) -> Size { @frames.total() }
 

@@ -1,55 +1,89 @@
 // The simulated memory chips: each frame's bytes, and what error correction would say about them.
 import ./frames { Frame, FrameCount }
+import ./pages { PageSize, Pages }
 
 // A weak frame still reads correctly, but needs correcting. A broken one has lost its contents.
 pub type Health = sound | weak | broken
 
-// The largest is a gigantic page of 1 GiB.
-pub type PageSize = Int where 1 <= it <= 1 << 30
-
-// `bytes` only reaches as far as the highest frame that has been used, so a machine can be far
-// larger than its host.
-pub type Ram { bytes: List<u8>, health: List<Health>, pub readonly page_size: PageSize }
+// `cells` only reaches as far as the highest frame that has been used, so a machine can be far
+// larger than its host. Every method that reads or writes them refuses a broken frame.
+pub type Ram { cells: Pages, health: List<Health> }
 
 pub fn Ram.new(count: FrameCount, page_size: PageSize) -> Ram {
-  Ram { bytes: [], health: List.filled(count, Health.sound), page_size }
+  Ram { cells: Pages.new([], page_size), health: List.filled(count, Health.sound) }
 }
 
+pub fn Ram.page_size(self) -> PageSize { @cells.page_size }
+
 // Has to be called before a frame's bytes are first used.
-pub fn Ram.provide(edit self, frame: Frame) { @bytes.grow_to((Int(frame) + 1) * @page_size, 0) }
+pub fn Ram.provide(edit self, frame: Frame) {
+  claim only_changed(old self, self, none)
+
+  @cells.grow_to(Int(frame) + 1)
+}
 
 pub fn Ram.health_of(self, frame: Frame) -> Health { @health[Int(frame)] }
 
 pub fn Ram.is_broken(self, frame: Frame) -> Bool { @health_of(frame) is :broken }
 
-// This and `copy_page` are the only ways to a frame's bytes, and both refuse a broken frame.
-pub fn Ram.page(self, frame: Frame) -> edit [u8] {
+pub fn Ram.page(self, frame: Frame) -> [u8] {
   require not @is_broken(frame)
+  claim result.size == @page_size()
+  claim every offset in 0..result.size { @byte(frame, offset) == result[offset] }
 
-  start = Int(frame) * @page_size
-  @bytes[start..start + @page_size]
+  @cells.page(Int(frame))
+}
+
+pub fn Ram.write(edit self, frame: Frame, start: Int, bytes: [u8]) {
+  require not @is_broken(frame)
+  claim only_changed(old self, self, frame)
+  claim every offset: Int {
+    @byte(frame, offset) == (bytes.get(offset - start) else (old self).byte(frame, offset))
+  }
+
+  @cells.write(Int(frame), start, bytes)
+}
+
+pub fn Ram.clear(edit self, frame: Frame) {
+  require not @is_broken(frame)
+  claim only_changed(old self, self, frame) and every offset: Int { @byte(frame, offset) == 0 }
+
+  @cells.fill(Int(frame), 0)
 }
 
 pub fn Ram.copy_page(edit self, from: Frame, to: Frame) {
   require not @is_broken(from), not @is_broken(to)
+  claim only_changed(old self, self, to)
+  claim every offset: Int { @byte(to, offset) == (old self).byte(from, offset) }
 
-  @bytes.copy_items(Int(from) * @page_size, Int(to) * @page_size, @page_size)
+  @cells.copy_page(Int(from), Int(to))
 }
 
 pub fn Ram.weaken(edit self, frame: Frame) {
   claim @is_broken(frame) == (old self).is_broken(frame)
+  claim only_changed(old self, self, none)
 
   if not @is_broken(frame) { @health[Int(frame)] = :weak }
 }
 
 // Really changes every byte, so that a read which got past the checks would be seen to be wrong.
 pub fn Ram.destroy(edit self, frame: Frame) {
-  claim @is_broken(frame)
+  claim @is_broken(frame) and only_changed(old self, self, frame)
 
   if @is_broken(frame) { return }
-  if Int(frame) * @page_size < @bytes.size {
-    for edit byte in @page(frame) { byte = ~byte }
-  }
-
+  if Int(frame) < @cells.count() { @cells.invert(Int(frame)) }
   @health[Int(frame)] = :broken
+}
+
+// This is none for each byte of a broken frame.
+pub spec fn Ram.byte(self, frame: Frame, offset: Int) -> u8? {
+  if @health.get(Int(frame)) is some(:broken) { none } else { @cells.byte(Int(frame), offset) }
+}
+
+pub spec fn only_changed(before: Ram, after: Ram, frame: Frame?) -> Bool {
+  after.page_size() == before.page_size() and every other: Frame {
+    every offset: Int {
+      other == frame or after.byte(other, offset) == before.byte(other, offset)
+    }
+  }
 }

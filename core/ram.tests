@@ -1,7 +1,7 @@
 test "a weak frame can still be copied" {
   var ram = Ram.new(3, 4)
   ram.provide(2)
-  ram.page(1).copy_from("data")
+  ram.write(1, 0, "data")
   ram.weaken(1)
   ram.copy_page(1, 2)
   expect ram.health_of(1) == :weak and ram.health_of(2) == :sound
@@ -14,5 +14,5 @@ test "a destroyed frame loses its bytes for good, and its neighbors keep theirs"
   ram.destroy(1)
   ram.destroy(1)
   ram.weaken(1)
-  expect ram.is_broken(1) and ram.bytes == [0, 0xff, 0]
+  expect ram.is_broken(1) and [0, 1, 2].map(index => ram.cells.page(index)[0]) == [0, 0xff, 0]
 }

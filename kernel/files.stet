@@ -8,7 +8,7 @@ pub data FilePage { file: FileId, index: Int }
 // Writes to a shared mapping change the file. Writes to a private one change the task's own copy.
 pub type Sharing = shared | private
 
-type File { disk: List<u8>, blocks: List<Block> }
+type File { disk: Pages, blocks: List<Block> }
 
 // Where the current version of a file's page is.
 type Block =
@@ -22,10 +22,9 @@ type Block =
 // Puts a file on the disk. It's padded with zeros to a whole number of pages.
 pub fn Kernel.create_file(edit self, contents: [u8]) -> FileId fails Error {
   @check_up()
-  page_count = contents.size.ceil_div(@page_size())
-  var disk = List.filled(page_count * @page_size(), u8(0))
-  disk[..contents.size].copy_from(contents)
-  @files.push(File { disk, blocks: List.filled(page_count, Block.on_disk) })
+  disk = Pages.new(contents, @page_size())
+  blocks = List.filled(disk.count(), Block.on_disk)
+  @files.push(File { disk, blocks })
   FileId(@files.size - 1)
 }
 
@@ -57,9 +56,7 @@ pub fn Kernel.sync(edit self, file: FileId) fails Error {
 pub fn Kernel.inject_disk_failure(edit self, page: FilePage) fails Error {
   @check_file(page.file)
   if not 0 <= page.index < @files[Int(page.file)].blocks.size { fail Error.no_such_page }
-  start = page.index * @page_size()
-  end = start + @page_size()
-  @files[Int(page.file)].disk[start..end].fill(0xee)
+  @files[Int(page.file)].disk.fill(page.index, 0xee)
   match @block(page) {
     :on_disk => @set_block(page, :unreadable)
     :clean(frame, _) => @set_block(page, :unbacked(frame))
@@ -105,14 +102,10 @@ fn Kernel.read_disk(edit self, page: FilePage, frame: Frame) {
   // In any other state, the disk's version may not be the current one.
   require @block(page) is :on_disk
 
-  start = page.index * @page_size()
-  end = start + @page_size()
-  @ram.page(frame).copy_from(@files[Int(page.file)].disk[start..end])
+  @ram.write(frame, 0, @files[Int(page.file)].disk.page(page.index))
 }
 
 fn Kernel.write_back(edit self, page: FilePage, frame: Frame) {
-  start = page.index * @page_size()
-  end = start + @page_size()
-  @files[Int(page.file)].disk[start..end].copy_from(@ram.page(frame))
+  @files[Int(page.file)].disk.write(page.index, 0, @ram.page(frame))
   @set_clean(page, frame)
 }
