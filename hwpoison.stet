@@ -11,7 +11,8 @@ import ./core/pages { Pages }
 import ./core/policy
 import ./core/ram { Ram }
 
-part kernel/access, kernel/allocation, kernel/files, kernel/incidents, kernel/recovery, kernel/tasks
+part kernel/access, kernel/allocation, kernel/files, kernel/incidents, kernel/recovery
+part kernel/regions, kernel/tasks
 
 pub type Frame = frames.Frame
 pub type FrameCount = frames.FrameCount

@@ -1,4 +1,4 @@
-// Tasks, the regions that they map, and their page tables.
+// Tasks, what they map, and their page tables.
 part of hwpoison
 
 // No id is used twice, so a task's status can be read after it has ended.
@@ -9,20 +9,14 @@ pub type Status = running | exited | killed(IncidentId) | halted(IncidentId)
 // Tells a task that the page at this address is lost, before the task has touched it.
 pub data Signal { incident: IncidentId, address: Int }
 
-// A task has an entry in `pages` only for a page that it has touched. Its regions are in order of
-// address, and no address is mapped twice in its life.
+// A task has an entry in `pages` only for a page that it has touched.
 type Task {
   policy: Policy,
   status: Status = :running,
-  regions: List<Region> = [],
-  next_page: Int = 1,
+  layout: Layout = Layout {},
   pages: Map<Int, Entry> = Map(),
   signals: List<Signal> = [],
 }
-
-type Region { first_page: Int, page_count: Int, source: Source }
-
-type Source = zeros | file(FileId, Sharing)
 
 type Entry = present(Mapping) | lost(IncidentId)
 
@@ -82,10 +76,10 @@ pub fn Kernel.map_anonymous(edit self, task: TaskId, page_count: Int) -> Int fai
 // Removes the region that starts at this address.
 pub fn Kernel.unmap(edit self, task: TaskId, address: Int) fails Error {
   @check_running(task)
-  at = @task(task).find_region(@page_of(address)) else fail Error.bad_address
-  region = @task(task).regions[at]
+  at = @task(task).layout.find(@page_of(address)) else fail Error.bad_address
+  region = @task(task).layout.regions[at]
   if address != region.first_page * @page_size() { fail Error.bad_address }
-  _ = @task(task).regions.remove(at)
+  @task(task).layout.remove(at)
 
   // Either the region or the page table may be far larger than the other, so walk the smaller.
   if region.page_count <= @task(task).pages.size {
@@ -115,27 +109,9 @@ fn Kernel.check_running(self, task: TaskId) {
 }
 
 fn Kernel.add_region(edit self, task: TaskId, page_count: Int, source: Source) -> Int {
-  first_page = @task(task).next_page
-  if not 0 < page_count < Int.max_value() / @page_size() - first_page { fail Error.bad_size }
-  @task(task).regions.push(Region { first_page, page_count, source })
-
-  // A page is left unmapped after each region, so that running off its end is noticed.
-  @task(task).next_page = first_page + page_count + 1
-  first_page * @page_size()
-}
-
-fn Task.find_region(self, page: Int) -> Size? {
-  at = try Size.of(@regions.partition_point(region => region.first_page <= page) - 1)
-  if @regions[at].has(page) { at } else { none }
-}
-
-fn Region.has(self, page: Int) -> Bool { @first_page <= page < @first_page + @page_count }
-
-fn Region.is_shared(self) -> Bool { @source is :file(_, :shared) }
-
-fn Region.file_page(self, page: Int) -> FilePage? {
-  :file(file, _) = @source else return none
-  FilePage { file, index: page - @first_page }
+  room = Int.max_value() / @page_size() - @task(task).layout.next_page
+  if not 0 < page_count < room { fail Error.bad_size }
+  @task(task).layout.add(page_count, source) * @page_size()
 }
 
 fn Kernel.end(edit self, task: TaskId, status: Status) {
