@@ -11,8 +11,8 @@ import ./core/pages { Pages }
 import ./core/policy
 import ./core/ram { Ram }
 
-part kernel/access, kernel/allocation, kernel/files, kernel/incidents, kernel/recovery
-part kernel/regions, kernel/tasks
+part kernel/access, kernel/allocation, kernel/consistency, kernel/files, kernel/incidents
+part kernel/recovery, kernel/regions, kernel/tasks
 
 pub type Frame = frames.Frame
 pub type FrameCount = frames.FrameCount
@@ -35,8 +35,15 @@ pub type Kernel {
   pub readonly incidents: List<Incident> = [],
   pub readonly is_halted: Bool = false,
 }
+  // A new kernel's tables agree with each other, and every call keeps them so.
+  claim every pub method {
+    if (old self).is_valid() { @is_valid() }
+  }
+
   // Nothing brings a retired frame back.
-  claim every pub method { stay_retired(old @frames, @frames) }
+  claim every method except [task, block] { stay_retired(old @frames, @frames) }
+
+  claim every method except [task, block] { @page_size() == old @page_size() }
 
   // A halted machine refuses every call that could change it.
   claim every pub method {
@@ -89,6 +96,8 @@ Error is Shown {
 }
 
 pub fn Kernel.new(frame_count: FrameCount, page_size: PageSize = 4096) -> Kernel {
+  claim result.is_valid()
+
   Kernel {
     ram: Ram.new(frame_count, page_size),
     frames: Frames.new(frame_count),

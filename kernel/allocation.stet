@@ -21,10 +21,19 @@ fn Kernel.allocate(edit self, owner: Owner) -> Frame? {
   }
 
   claim nobody_ended(old @tasks, @tasks)
-  claim stay_retired(old @frames, @frames)
+  claim if (old self).is_consistent() {
+    @is_consistent() and @has_only_evicted(old self, but: result)
+  }
+
+  claim if (old self).is_consistent() and result is some(frame) {
+    @owner(frame) == owner and @is_vacant(frame)
+  }
 
   loop {
     invariant stay_retired(old @frames, @frames)
+    invariant if (old self).is_consistent() {
+      @is_consistent() and @has_only_evicted(old self, but: none)
+    }
 
     match @frames.allocate() {
       some(frame) if @ram.health_of(frame) is :sound => {
@@ -39,6 +48,10 @@ fn Kernel.allocate(edit self, owner: Owner) -> Frame? {
 }
 
 fn Kernel.evict(edit self, page: FilePage) {
+  claim if (old self).is_consistent() {
+    @is_consistent() and @has_only_evicted(old self, but: none)
+  }
+
   :clean(frame, _) = @block(page) else panic("only clean pages are in the eviction queue")
   _ = @unmap_users(frame)
   @set_block(page, :on_disk)
@@ -66,4 +79,32 @@ fn Kernel.retire(edit self, frame: Frame) {
 
   @owners[Int(frame)] = :nobody
   @frames.retire(frame)
+}
+
+// Whether nothing has changed, except that clean pages were evicted and a spare frame was taken.
+spec fn Kernel.has_only_evicted(self, before: Kernel, but: Frame?) -> Bool {
+  @has_same_tasks(before)
+    and @has_no_new_stray(before, but)
+    and (every page: FilePage {
+      @block_of(page) == before.block_of(page)
+        or (before.block_of(page) is some(:clean(_, _)) and @block_of(page) is some(:on_disk))
+    })
+    and (every frame: Frame {
+      if before.owner(frame) is :nobody or @has_evicted(before, frame) {
+        frame == but or @owner(frame) is :nobody
+      } else {
+        frame != but and @owner(frame) == before.owner(frame)
+      }
+    })
+    and every user: User {
+      if before.entry(user) is some(:present(mapping)) and @has_evicted(before, mapping.frame) {
+        @entry(user) is none
+      } else {
+        @entry(user) == before.entry(user)
+      }
+    }
+}
+
+spec fn Kernel.has_evicted(self, before: Kernel, frame: Frame) -> Bool {
+  before.owner(frame) is :file(page) and before.cache_of(page) == frame and @cache_of(page) is none
 }

@@ -41,6 +41,8 @@ pub fn Kernel.sync(edit self, file: FileId) fails Error {
   @check_file(file)
   var first_loss: IncidentId? = none
   for index in 0..@files[Int(file)].blocks.size {
+    invariant if (old self).is_valid() { @is_valid() }
+
     page = FilePage { file, index }
     if @block(page) is :dirty(frame) | :unbacked(frame) {
       if @ram.is_broken(frame) { _ = @recover(frame, :sync) } else { @write_back(page, frame) }
@@ -81,16 +83,31 @@ fn Kernel.block(self, page: FilePage) -> edit Block { @files[Int(page.file)].blo
 
 // Every change to a block goes through this or `set_clean`, which keep the eviction queue in step.
 fn Kernel.set_block(edit self, page: FilePage, block: Block) {
+  claim @block_of(page) == block and @has_same_blocks(old self, but: page)
+
   if @block(page) is :clean(_, link) { @evictable.remove(0, link) }
   @block(page) = block
 }
 
 fn Kernel.set_clean(edit self, page: FilePage, frame: Frame) {
+  claim @block_of(page) is some(:clean(it, _))
+    and it == frame
+    and @has_same_blocks(old self, but: page)
+
   @set_block(page, :clean(frame, @evictable.push(0, page)))
 }
 
 // Returns the frame that caches a page, after reading it from disk if need be.
 fn Kernel.cache(edit self, page: FilePage) -> Frame {
+  claim if (old self).is_valid() {
+    @is_valid()
+      and @has_same_tasks(old self)
+      and (fails or @cache_of(page) == result)
+      and every user: User {
+        @entry(user) is none or @entry(user) == (old self).entry(user)
+      }
+  }
+
   if @cached_frame(page) is some(frame) { return frame }
   frame = @allocate(:file(page)) else fail Error.out_of_memory
   @read_disk(page, frame)

@@ -1,0 +1,135 @@
+// How the kernel's tables agree with each other. Nothing here is compiled.
+part of hwpoison
+
+// This holds between any two calls.
+spec fn Kernel.is_valid(self) -> Bool {
+  @is_consistent() and every frame: Frame { not @is_stray(frame) }
+}
+
+// This also holds while a file's page is on its way into a frame, or out of one.
+spec fn Kernel.is_consistent(self) -> Bool {
+  @links_match() and @owners_match() and @blocks_match() and @entries_match()
+}
+
+// Each page table entry has a reverse link from its frame, and there are no other links.
+spec fn Kernel.links_match(self) -> Bool {
+  @users.is_valid()
+    and (every user: User { @has_link(user) })
+    and every link: Link { @has_entry(link) }
+}
+
+spec fn Kernel.has_link(self, user: User) -> Bool {
+  if @entry(user) is some(:present(it)) { @users.holds(Int(it.frame), it.link, user) } else { true }
+}
+
+spec fn Kernel.has_entry(self, link: Link) -> Bool {
+  frame = @users.chain_of(link) else return true
+  user = @users.item_at(link) else return false
+  @entry(user) is some(:present(it)) and Int(it.frame) == frame and it.link == link
+}
+
+// A frame that has an owner is neither free nor retired.
+spec fn Kernel.owners_match(self) -> Bool {
+  every frame: Frame { @owner(frame) is :nobody or @frames.is_in_use(frame) }
+}
+
+// A file's page is only cached in a frame that it owns.
+spec fn Kernel.blocks_match(self) -> Bool {
+  every page: FilePage {
+    if @cache_of(page) is some(frame) { @owner(frame) == :file(page) }
+  }
+}
+
+// A page table only has the task's own memory, or the page of a file that's mapped at that address.
+spec fn Kernel.entries_match(self) -> Bool {
+  every user: User { @fits_region(user) }
+}
+
+spec fn Kernel.fits_region(self, user: User) -> Bool {
+  entry = @entry(user) else return true
+  region = @region_of(user) else return false
+  :present(mapping) = entry else return not region.is_shared()
+  match @owner(mapping.frame) {
+    :anonymous => not region.is_shared()
+    :file(page) => region.shows(user.page, page)
+    :nobody | :kernel => false
+  }
+}
+
+// Whether a frame belongs to a file's page that isn't cached there.
+spec fn Kernel.is_stray(self, frame: Frame) -> Bool {
+  @owner(frame) is :file(page) and @cache_of(page) != frame
+}
+
+spec fn Kernel.has_no_new_stray(self, before: Kernel, but: Frame?) -> Bool {
+  every frame: Frame {
+    frame == but or before.is_stray(frame) or not @is_stray(frame)
+  }
+}
+
+// Whether no page table or file leads to a frame.
+spec fn Kernel.is_vacant(self, frame: Frame) -> Bool {
+  (every user: User { not @maps(user, frame) })
+    and every page: FilePage { @cache_of(page) != frame }
+}
+
+// Whether the page tables are as they were, apart from the entries that pointed at a frame.
+spec fn Kernel.has_same_entries(self, before: Kernel, but: Frame) -> Bool {
+  every user: User { before.maps(user, but) or @entry(user) == before.entry(user) }
+}
+
+spec fn Kernel.has_same_tasks(self, before: Kernel) -> Bool {
+  @tasks.size == before.tasks.size and every at, task in @tasks { task.is_like(before.tasks[at]) }
+}
+
+// Whether each task that's still running is as it was.
+spec fn Kernel.has_only_stopped_tasks(self, before: Kernel) -> Bool {
+  @tasks.size == before.tasks.size and every at, task in @tasks {
+    task.status is not :running or task.is_like(before.tasks[at])
+  }
+}
+
+spec fn Kernel.has_same_blocks(self, before: Kernel, but: FilePage) -> Bool {
+  every page: FilePage { page == but or @block_of(page) == before.block_of(page) }
+}
+
+// Whether a task is as it was, apart from its page table and its signals.
+spec fn Task.is_like(self, before: Task) -> Bool {
+  @status == before.status and @layout == before.layout
+}
+
+// These look things up as the code does, but have an answer for every argument.
+
+spec fn Kernel.is_running(self, task: TaskId) -> Bool {
+  @tasks.get(Int(task)) is some(it) and it.status is :running
+}
+
+spec fn Kernel.entry(self, user: User) -> Entry? {
+  @tasks.get(Int(user.task))?.pages.get(user.page)
+}
+
+spec fn Kernel.maps(self, user: User, frame: Frame) -> Bool {
+  @entry(user) is some(:present(mapping)) and mapping.frame == frame
+}
+
+spec fn Kernel.region_of(self, user: User) -> Region? {
+  (try @tasks.get(Int(user.task))).layout.region_of(user.page)
+}
+
+spec fn Kernel.owner(self, frame: Frame) -> Owner { @owners.get(Int(frame)) else :nobody }
+
+spec fn Kernel.block_of(self, page: FilePage) -> Block? {
+  @files.get(Int(page.file))?.blocks.get(page.index)
+}
+
+spec fn Kernel.cache_of(self, page: FilePage) -> Frame? {
+  if @block_of(page) is some(:clean(frame, _) | :dirty(frame) | :unbacked(frame)) {
+    frame
+  } else {
+    none
+  }
+}
+
+spec fn Region.shows(self, page: Int, shown: FilePage) -> Bool {
+  @source is :file(file, _) and shown.file == file and shown.index == page - @first_page
+}
