@@ -11,8 +11,8 @@ import ./core/pages { Pages }
 import ./core/policy
 import ./core/ram { Ram }
 
-part kernel/access, kernel/allocation, kernel/consistency, kernel/files, kernel/incidents
-part kernel/recovery, kernel/regions, kernel/tasks
+part kernel/access, kernel/allocation, kernel/consistency, kernel/data, kernel/files
+part kernel/incidents, kernel/recovery, kernel/regions, kernel/tasks
 
 pub type Frame = frames.Frame
 pub type FrameCount = frames.FrameCount
@@ -38,6 +38,22 @@ pub type Kernel {
   // A new kernel's tables agree with each other, and every call keeps them so.
   claim every pub method {
     if (old self).is_valid() { @is_valid() }
+  }
+
+  // No call changes a byte, loses one or brings a lost one back, however it moves pages around.
+  claim every pub method except [
+    write,
+    restore,
+    fork,
+    map_anonymous,
+    map_file,
+    unmap,
+    create_file,
+    inject_failure,
+    inject_silent_failure,
+    inject_disk_failure,
+  ] {
+    if (old self).is_valid() { @keeps_data(old self) }
   }
 
   // Nothing brings a retired frame back.

@@ -3,6 +3,10 @@ part of hwpoison
 
 // Returns bytes from a task's memory. They may cross pages, but not leave their region.
 pub fn Kernel.read(edit self, task: TaskId, address: Int, size: Size) -> List<u8> fails Error {
+  claim if succeeds and (old self).is_valid() {
+    result.size == size and (old self).has_bytes(task, address, result)
+  }
+
   _ = @region_for(task, address, size)
   var bytes = List.filled(size, u8(0))
   @read_into(task, address, edit bytes)
@@ -11,21 +15,30 @@ pub fn Kernel.read(edit self, task: TaskId, address: Int, size: Size) -> List<u8
 
 // The same as `read`, without allocating. If a page fails, the buffer has the pages before it.
 pub fn Kernel.read_into(edit self, task: TaskId, address: Int, edit buffer: [u8]) fails Error {
+  claim if succeeds and (old self).is_valid() { (old self).has_bytes(task, address, buffer) }
+
   region = @region_for(task, address, buffer.size)
   var done = 0
   while done < buffer.size {
     decreases buffer.size - done
     invariant @page_size() == old @page_size()
     invariant if (old self).is_valid() {
-      @is_valid() and @is_running(task) and @tasks[Int(task)].layout.has(region)
+      @preserves(old self)
+        and @is_running(task)
+        and (old self).has_bytes(task, address, buffer[..done])
     }
 
     piece = @piece_at(address + done, buffer.size - done)
-    edit target = buffer[done..done + piece.size]
-    if @frame_to_read(User { task, page: piece.page }, region) is some(frame) {
-      target.copy_from(@ram.page(frame)[piece.offset..piece.offset + piece.size])
-    } else {
-      target.fill(0)
+    prove if (old self).is_valid() { @can_touch(User { task, page: piece.page }, region) }
+    @read_piece(
+      User { task, page: piece.page },
+      region,
+      piece.offset,
+      edit buffer[done..done + piece.size],
+    )
+    proof piece_has_bytes(old self, task, address + done, piece, buffer[done..done + piece.size])
+    prove if (old self).is_valid() {
+      (old self).has_bytes(task, address + done, buffer[done..done + piece.size])
     }
 
     done += piece.size
@@ -40,12 +53,16 @@ pub fn Kernel.write(edit self, task: TaskId, address: Int, bytes: [u8]) fails Er
     decreases bytes.size - done
     invariant @page_size() == old @page_size()
     invariant if (old self).is_valid() {
-      @is_valid() and @is_running(task) and @tasks[Int(task)].layout.has(region)
+      @is_valid() and @has_only_stopped_tasks(old self) and @is_running(task)
     }
 
     piece = @piece_at(address + done, bytes.size - done)
-    frame = @frame_to_write(User { task, page: piece.page }, region)
-    @ram.write(frame, piece.offset, bytes[done..done + piece.size])
+    @write_piece(
+      User { task, page: piece.page },
+      region,
+      piece.offset,
+      bytes[done..done + piece.size],
+    )
     done += piece.size
   }
 }
@@ -59,23 +76,62 @@ pub fn Kernel.restore(edit self, task: TaskId, address: Int, contents: [u8]) fai
   region = @region_for(task, address, contents.size)
   if address % @page_size() != 0 { fail Error.bad_address }
   user = User { task, page: @page_of(address) }
+  prove if (old self).is_valid() { @can_touch(user, region) }
   if @view(user, region) is not :lost(_) | :unreadable { fail Error.not_lost }
 
   if region.is_shared() and region.file_page(user.page) is some(page) {
-    frame = @allocate(:file(page)) else fail Error.out_of_memory
-    @ram.write(frame, 0, contents)
-    @set_block(page, :dirty(frame))
-    @connect(user, frame)
+    @restore_file_page(user, page, contents)
   } else {
-    frame = @new_private_frame(user)
-    @ram.write(frame, 0, contents)
+    @restore_own_page(user, contents)
   }
+}
+
+fn Kernel.restore_file_page(edit self, user: User, page: FilePage, contents: [u8]) {
+  claim if (old self).region_of(user) is some(region)
+      and (old self).can_touch(user, region)
+      and region.is_shared()
+      and region.shown(user.page) == page
+      and (old self).entry(user) is none
+      and (old self).file_byte(page, 0) is none
+      and (old self).cache_of(page) is none {
+    if fails {
+      @preserves(old self)
+    } else {
+      @changes_only(old self, user, region)
+        and every at, byte in contents { @task_byte(user, at) == byte }
+    }
+  }
+
+  frame = @allocate(:file(page)) else fail Error.out_of_memory
+  @ram.write(frame, 0, contents)
+  @set_block(page, :dirty(frame))
+  @connect(user, frame)
+}
+
+fn Kernel.restore_own_page(edit self, user: User, contents: [u8]) {
+  claim if (old self).region_of(user) is some(region) and (old self).can_own(user) {
+    if fails {
+      @preserves(old self)
+    } else {
+      @changes_only(old self, user, region)
+        and every at, byte in contents { @task_byte(user, at) == byte }
+    }
+  }
+
+  frame = @new_private_frame(user)
+  @ram.write(frame, 0, contents)
 }
 
 // The part of an access that's in one page.
 type Piece { page: Int, offset: Int, size: PageSize }
 
 fn Kernel.piece_at(self, address: Int, most: Size) -> Piece {
+  claim if address >= 0 {
+    result.page * @page_size() + result.offset == address
+      and 0 <= result.offset
+      and result.size == min(most, @page_size() - result.offset)
+  }
+
   offset = address % @page_size()
   Piece { page: address / @page_size(), offset, size: min(most, @page_size() - offset) }
 }
@@ -84,8 +140,11 @@ fn Kernel.piece_at(self, address: Int, most: Size) -> Piece {
 fn Kernel.region_for(self, task: TaskId, address: Int, size: Size) -> Region {
   claim if succeeds { @is_running(task) and @tasks[Int(task)].layout.has(result) }
   claim if succeeds {
-    result.first_page * @page_size() <= address
-      and address + size <= (result.first_page + result.page_count) * @page_size()
+    0 <= address
+      and result.first_page * @page_size() <= address
+      and address + size
+        <= (result.first_page + result.page_count) * @page_size()
+        <= Int.max_value()
   }
 
   @check_running(task)
@@ -105,6 +164,8 @@ type View =
   | lost(IncidentId)
 
 fn Kernel.view(self, user: User, region: Region) -> View {
+  claim if @can_touch(user, region) { @is_view(result, user, region) }
+
   match @task(user.task).pages.get(user.page) {
     some(:present(mapping)) => :mapped(mapping)
     some(:lost(id)) => :lost(id)
@@ -122,10 +183,9 @@ fn Kernel.view(self, user: User, region: Region) -> View {
 // Returns what a task finds at a page, after recovering from any damage that its touch brings to
 // light. So any frame that the view leads to can be read.
 fn Kernel.touch(edit self, user: User, region: Region) -> View {
-  claim if (old self).is_valid() { @is_valid() }
-  claim if succeeds { result == @view(user, region) }
-  claim if succeeds and (old self).is_valid() and (old self).can_touch(user, region) {
-    @can_touch(user, region)
+  claim if (old self).can_touch(user, region) {
+    @preserves(old self)
+      and (fails or (@can_touch(user, region) and @is_view(result, user, region)))
   }
 
   view = @view(user, region)
@@ -143,10 +203,32 @@ fn Kernel.touch(edit self, user: User, region: Region) -> View {
   @view(user, region)
 }
 
+fn Kernel.read_piece(edit self, user: User, region: Region, start: Int, edit target: [u8]) {
+  spec is_ready = (old self).can_touch(user, region)
+
+  claim if is_ready { @preserves(old self) }
+  claim if is_ready and succeeds {
+    @is_running(user.task)
+      and every at, byte in target { (old self).task_byte(user, start + at) == byte }
+  }
+
+  if @frame_to_read(user, region) is some(frame) {
+    target.copy_from(@ram.page(frame)[start..start + target.size])
+  } else {
+    target.fill(0)
+  }
+}
+
 // Returns none for a page that reads as zeros.
 fn Kernel.frame_to_read(edit self, user: User, region: Region) -> Frame? {
-  claim if (old self).is_valid() and (old self).can_touch(user, region) {
-    @is_valid() and (fails or @can_touch(user, region))
+  spec is_ready = (old self).can_touch(user, region)
+
+  claim if is_ready { @preserves(old self) }
+  claim if is_ready and succeeds {
+    @is_running(user.task) and match result {
+      some(frame) => @has_copy_in(frame, old self, user)
+      none => every offset: Int { (old self).task_byte(user, offset) == 0 }
+    }
   }
 
   match @touch(user, region) {
@@ -158,33 +240,33 @@ fn Kernel.frame_to_read(edit self, user: User, region: Region) -> Frame? {
   }
 }
 
+fn Kernel.write_piece(edit self, user: User, region: Region, start: Int, bytes: [u8]) {
+  spec is_ready = (old self).can_touch(user, region)
+
+  claim if is_ready and fails { @preserves(old self) }
+  claim if is_ready and succeeds {
+    @changes_only(old self, user, region) and @is_patched(old self, user, start, bytes)
+  }
+
+  frame = @frame_to_write(user, region)
+  @ram.write(frame, start, bytes)
+}
+
 fn Kernel.frame_to_write(edit self, user: User, region: Region) -> Frame {
-  claim if (old self).is_valid() and (old self).can_touch(user, region) {
-    @is_valid() and (fails or @can_touch(user, region))
-  }
+  spec is_ready = (old self).can_touch(user, region)
 
-  view = @touch(user, region)
-  prove if (old self).is_valid() and (old self).can_touch(user, region) {
-    @is_valid() and @region_of(user) == region and @fits_region(user)
-  }
+  claim if is_ready and fails { @preserves(old self) }
+  claim if is_ready and succeeds { @is_writable(result, old self, user, region) }
 
-  match view {
+  match @touch(user, region) {
     :mapped(mapping) => match @owners[Int(mapping.frame)] {
       :anonymous if @users.is_alone(mapping.link) => mapping.frame
-      :anonymous => {
-        frame = @new_private_frame(user)
-        @ram.copy_page(mapping.frame, frame)
-        frame
-      }
+      :anonymous => @copy_own_page(user, mapping.frame)
       :file(page) if region.is_shared() => @make_dirty(page, mapping.frame)
       :file(page) => @copy_file_page(user, page)
       :nobody | :kernel => panic("no task maps such a frame")
     }
-    :unwritten => {
-      frame = @new_private_frame(user)
-      @ram.clear(frame)
-      frame
-    }
+    :unwritten => @copy_zeros(user)
     :file(page) if region.is_shared() => @make_dirty(page, @map_cached(user, page))
     :file(page) => @copy_file_page(user, page)
     :unreadable => fail Error.disk_error
@@ -196,8 +278,11 @@ fn Kernel.map_cached(edit self, user: User, page: FilePage) -> Frame {
   claim if (old self).is_valid()
       and (old self).entry(user) is none
       and (old self).region_of(user) is some(region)
-      and region.shows(user.page, page) {
-    @is_valid() and @has_same_tasks(old self) and (fails or @cache_of(page) == result)
+      and region.shown(user.page) == page {
+    @is_valid()
+      and @has_same_tasks(old self)
+      and @keeps_data(old self)
+      and (fails or @cache_of(page) == result)
   }
 
   frame = @cache(page)
@@ -206,15 +291,54 @@ fn Kernel.map_cached(edit self, user: User, page: FilePage) -> Frame {
 }
 
 fn Kernel.make_dirty(edit self, page: FilePage, frame: Frame) -> Frame {
-  claim if (old self).is_valid() and (old self).cache_of(page) == frame { @is_valid() }
+  claim result == frame and @block_of(page) == :dirty(frame)
+  claim if (old self).is_valid() and (old self).cache_of(page) == frame {
+    @is_valid() and @keeps_memory(old self, but: none) and @keeps_files(old self, but: page)
+  }
 
   @set_block(page, :dirty(frame))
   frame
 }
 
+fn Kernel.copy_own_page(edit self, user: User, original: Frame) -> Frame {
+  claim if (old self).can_own(user)
+      and (old self).maps(user, original)
+      and (old self).has_own_copy(user) {
+    if fails {
+      @preserves(old self)
+    } else {
+      @has_given(result, old self, user) and @has_copy_in(result, old self, user)
+    }
+  }
+
+  frame = @new_private_frame(user)
+  @ram.copy_page(original, frame)
+  frame
+}
+
+fn Kernel.copy_zeros(edit self, user: User) -> Frame {
+  claim if (old self).can_own(user) {
+    if fails {
+      @preserves(old self)
+    } else {
+      @has_given(result, old self, user) and every offset: Int { @ram.byte(result, offset) == 0 }
+    }
+  }
+
+  frame = @new_private_frame(user)
+  @ram.clear(frame)
+  frame
+}
+
 fn Kernel.copy_file_page(edit self, user: User, page: FilePage) -> Frame {
-  claim if (old self).is_valid() and (old self).is_private(user) {
-    @is_valid() and @has_same_tasks(old self)
+  claim if (old self).can_own(user) {
+    if fails {
+      @preserves(old self)
+    } else {
+      @has_given(result, old self, user) and every offset: Int {
+        @ram.byte(result, offset) == (old self).file_byte(page, offset)
+      }
+    }
   }
 
   frame = @new_private_frame(user)
@@ -231,8 +355,9 @@ fn Kernel.copy_file_page(edit self, user: User, page: FilePage) -> Frame {
 
 // Gives a task a frame of its own in place of whatever it had. The caller has to fill it.
 fn Kernel.new_private_frame(edit self, user: User) -> Frame {
-  claim if (old self).is_valid() and (old self).is_private(user) {
-    @is_valid() and @has_same_tasks(old self)
+  claim if (old self).can_own(user) {
+    ram.only_changed(old @ram, @ram, none)
+      and if fails { @preserves(old self) } else { @has_given(result, old self, user) }
   }
 
   frame = @allocate(:anonymous) else fail Error.out_of_memory
@@ -241,10 +366,86 @@ fn Kernel.new_private_frame(edit self, user: User) -> Frame {
   frame
 }
 
+// Whether the kernel is valid, and a running task has this page in this region.
 spec fn Kernel.can_touch(self, user: User, region: Region) -> Bool {
-  @is_running(user.task) and @tasks[Int(user.task)].layout.has(region) and region.covers(user.page)
+  @is_valid() and @is_running(user.task) and @region_of(user) == region
 }
 
-spec fn Kernel.is_private(self, user: User) -> Bool {
-  @region_of(user) is some(region) and not region.is_shared()
+// The same, for a region that isn't shared.
+spec fn Kernel.can_own(self, user: User) -> Bool {
+  @region_of(user) is some(region) and not region.is_shared() and @can_touch(user, region)
+}
+
+spec fn Kernel.is_view(self, view: View, user: User, region: Region) -> Bool {
+  match view {
+    :mapped(mapping) => @entry(user) == :present(mapping)
+    :unwritten => @entry(user) is none and region.source is :zeros
+    :file(page) => @entry(user) is none and region.shown(user.page) == page
+    :unreadable | :lost(_) => (@entry(user) is some(:lost(_))
+        or (@entry(user) is none
+          and region.shown(user.page) is some(page)
+          and @cache_of(page) is none))
+      and every offset: Int { @task_byte(user, offset) is none }
+  }
+}
+
+// Whether a frame has the bytes that a task's page had, unless it's destroyed.
+spec fn Kernel.has_copy_in(self, frame: Frame, before: Kernel, user: User) -> Bool {
+  every offset: Int {
+    if @ram.byte(frame, offset) is some(byte) { before.task_byte(user, offset) == byte }
+  }
+}
+
+// Whether no data has changed but a task's page, which is a file's if its region is shared.
+spec fn Kernel.changes_only(self, before: Kernel, user: User, region: Region) -> Bool {
+  @can_touch(user, region)
+    and @has_only_stopped_tasks(before)
+    and if region.is_shared() {
+      @keeps_memory(before, but: none) and @keeps_files(before, but: region.shown(user.page))
+    } else {
+      @keeps_memory(before, but: user) and @keeps_files(before, but: none) and @has_own_copy(user)
+    }
+}
+
+// Whether writing to a frame would change a task's page, and no other.
+spec fn Kernel.is_writable(self, frame: Frame, before: Kernel, user: User, region: Region) -> Bool {
+  @changes_only(before, user, region)
+    and @has_copy_in(frame, before, user)
+    and if region.is_shared() {
+      region.shown(user.page) is some(page) and @block_of(page) == :dirty(frame)
+    } else {
+      @is_only_user(user, frame)
+    }
+}
+
+spec fn Kernel.is_only_user(self, user: User, frame: Frame) -> Bool {
+  @owner(frame) is :anonymous and every other: User { @maps(other, frame) == (other == user) }
+}
+
+// Whether a task has been given a frame of its own, and no other data has changed.
+spec fn Kernel.has_given(self, frame: Frame, before: Kernel, user: User) -> Bool {
+  @is_valid()
+    and @has_same_tasks(before)
+    and @is_only_user(user, frame)
+    and @keeps_memory(before, but: user)
+    and @keeps_files(before, but: none)
+}
+
+// Whether a page that wasn't lost now has these bytes in place of its own, from `start` on.
+spec fn Kernel.is_patched(self, before: Kernel, user: User, start: Int, bytes: [u8]) -> Bool {
+  every offset in 0..before.page_size() {
+    before.task_byte(user, offset) is some(byte)
+      and @task_byte(user, offset) == (bytes.get(offset - start) else byte)
+  }
+}
+
+proof fn piece_has_bytes(kernel: Kernel, task: TaskId, address: Int, piece: Piece, bytes: [u8]) {
+  claim if 0 <= address <= Int.max_value() - bytes.size
+      and piece.page * kernel.page_size() + piece.offset == address
+      and 0 <= piece.offset <= kernel.page_size() - bytes.size
+      and every at, byte in bytes {
+        kernel.task_byte(User { task, page: piece.page }, piece.offset + at) == byte
+      } {
+    kernel.has_bytes(task, address, bytes)
+  }
 }

@@ -8,7 +8,7 @@ spec fn Kernel.is_valid(self) -> Bool {
 
 // This also holds while a file's page is on its way into a frame, or out of one.
 spec fn Kernel.is_consistent(self) -> Bool {
-  @links_match() and @owners_match() and @blocks_match() and @entries_match()
+  @links_match() and @owners_match() and @blocks_match() and @entries_match() and @disks_match()
 }
 
 // Each page table entry has a reverse link from its frame, and there are no other links.
@@ -40,6 +40,19 @@ spec fn Kernel.blocks_match(self) -> Bool {
   }
 }
 
+// A page that's marked as clean has the same bytes as the disk, unless its frame is destroyed.
+spec fn Kernel.disks_match(self) -> Bool {
+  (every file in @files { file.disk.page_size == @page_size() }) and every page: FilePage {
+    if @block_of(page) is some(:clean(frame, _)) { @matches_disk(frame, page) }
+  }
+}
+
+spec fn Kernel.matches_disk(self, frame: Frame, page: FilePage) -> Bool {
+  every offset: Int {
+    if @ram.byte(frame, offset) is some(byte) { byte == @disk_byte(page, offset) }
+  }
+}
+
 // A page table only has the task's own memory, or the page of a file that's mapped at that address.
 spec fn Kernel.entries_match(self) -> Bool {
   every user: User { @fits_region(user) }
@@ -51,7 +64,7 @@ spec fn Kernel.fits_region(self, user: User) -> Bool {
   :present(mapping) = entry else return not region.is_shared()
   match @owner(mapping.frame) {
     :anonymous => not region.is_shared()
-    :file(page) => region.shows(user.page, page)
+    :file(page) => region.shown(user.page) == page
     :nobody | :kernel => false
   }
 }
@@ -69,8 +82,11 @@ spec fn Kernel.has_no_new_stray(self, before: Kernel, but: Frame?) -> Bool {
 
 // Whether no page table or file leads to a frame.
 spec fn Kernel.is_vacant(self, frame: Frame) -> Bool {
-  (every user: User { not @maps(user, frame) })
-    and every page: FilePage { @cache_of(page) != frame }
+  @is_uncached(frame) and every user: User { not @maps(user, frame) }
+}
+
+spec fn Kernel.is_uncached(self, frame: Frame) -> Bool {
+  every page: FilePage { @cache_of(page) != frame }
 }
 
 // Whether the page tables are as they were, apart from the entries that pointed at a frame.
@@ -90,7 +106,13 @@ spec fn Kernel.has_only_stopped_tasks(self, before: Kernel) -> Bool {
 }
 
 spec fn Kernel.has_same_blocks(self, before: Kernel, but: FilePage) -> Bool {
-  every page: FilePage { page == but or @block_of(page) == before.block_of(page) }
+  @has_same_disks(before)
+    and every page: FilePage { page == but or @block_of(page) == before.block_of(page) }
+}
+
+spec fn Kernel.has_same_disks(self, before: Kernel) -> Bool {
+  @files.size == before.files.size
+    and every at, file in @files { identical(file.disk, before.files[at].disk) }
 }
 
 // Whether a task is as it was, apart from its page table and its signals.
@@ -130,6 +152,7 @@ spec fn Kernel.cache_of(self, page: FilePage) -> Frame? {
   }
 }
 
-spec fn Region.shows(self, page: Int, shown: FilePage) -> Bool {
-  @source is :file(file, _) and shown.file == file and shown.index == page - @first_page
+spec fn Region.shown(self, page: Int) -> FilePage? {
+  :file(file, _) = @source else return none
+  if @covers(page) { FilePage { file, index: page - @first_page } } else { none }
 }

@@ -41,7 +41,7 @@ pub fn Kernel.sync(edit self, file: FileId) fails Error {
   @check_file(file)
   var first_loss: IncidentId? = none
   for index in 0..@files[Int(file)].blocks.size {
-    invariant if (old self).is_valid() { @is_valid() }
+    invariant if (old self).is_valid() { @preserves(old self) }
 
     page = FilePage { file, index }
     if @block(page) is :dirty(frame) | :unbacked(frame) {
@@ -102,6 +102,7 @@ fn Kernel.cache(edit self, page: FilePage) -> Frame {
   claim if (old self).is_valid() {
     @is_valid()
       and @has_same_tasks(old self)
+      and @keeps_data(old self)
       and (fails or @cache_of(page) == result)
       and every user: User {
         @entry(user) is none or @entry(user) == (old self).entry(user)
@@ -118,11 +119,19 @@ fn Kernel.cache(edit self, page: FilePage) -> Frame {
 fn Kernel.read_disk(edit self, page: FilePage, frame: Frame) {
   // In any other state, the disk's version may not be the current one.
   require @block(page) is :on_disk
+  claim ram.only_changed(old @ram, @ram, frame)
+  claim if (old self).disks_match() {
+    every offset: Int { @ram.byte(frame, offset) == @disk_byte(page, offset) }
+  }
 
   @ram.write(frame, 0, @files[Int(page.file)].disk.page(page.index))
 }
 
 fn Kernel.write_back(edit self, page: FilePage, frame: Frame) {
+  claim if (old self).is_valid() and (old self).cache_of(page) == frame {
+    @is_valid() and @keeps_data(old self) and @is_backed(page)
+  }
+
   @files[Int(page.file)].disk.write(page.index, 0, @ram.page(frame))
   @set_clean(page, frame)
 }

@@ -41,7 +41,7 @@ pub fn Kernel.inject_silent_failure(edit self, frame: Frame) fails Error {
 pub fn Kernel.scrub(edit self) fails Error {
   @check_up()
   for number in 0..@total_frames() {
-    invariant if (old self).is_valid() { @is_valid() }
+    invariant if (old self).is_valid() { @preserves(old self) }
 
     frame = Frame(u32(number))
     if @ram.health_of(frame) is :sound or @is_retired(frame) { continue }
@@ -77,51 +77,94 @@ fn Kernel.recover(edit self, frame: Frame, discovery: Discovery) -> IncidentId {
 
   // A destroyed frame doesn't stay in service.
   claim if (old @ram).is_broken(frame) { @is_retired(frame) }
-  claim if (old self).is_valid() { @is_valid() and @has_only_stopped_tasks(old self) }
+  claim if (old self).is_valid() { @preserves(old self) }
 
   id = @record(frame, @contents_of(frame), discovery)
-  match @incidents[Int(id)].decision {
+  var decision = @incidents[Int(id)].decision
+  match decision {
     :ignore | :retire | :watch => {}
-    :reload | :migrate | :drop => @relocate(frame, id)
+    :reload | :migrate | :drop => decision = @relocate(frame, id)
     :signal => @lose(frame, id)
     :halt => @halt(id)
   }
 
-  if @incidents[Int(id)].decision.retires_frame { @retire(frame) }
+  prove if (old self).is_valid() {
+    @is_consistent() and @has_only_stopped_tasks(old self) and @keeps_data(old self)
+  }
+
+  prove if (old self).is_valid() {
+    @has_no_new_stray(old self, but: frame)
+      and if decision.retires_frame { @is_uncached(frame) } else { not @is_stray(frame) }
+  }
+
+  if decision.retires_frame { @retire(frame) }
   id
 }
 
-// Moves a page to another frame. It's copied if its frame is only weak, and else read from disk.
-fn Kernel.relocate(edit self, frame: Frame, id: IncidentId) {
-  claim if (old self).is_valid()
-      and (old self).owner(frame) is :anonymous | :file(_)
-      and (old @incidents).get(Int(id)) is some(incident)
-      and incident.contents == (old self).contents_of(frame)
-      and incident.decision is :reload | :migrate | :drop {
+// Moves a page to another frame, if there's room. Returns what was done in the end.
+fn Kernel.relocate(edit self, frame: Frame, id: IncidentId) -> Decision {
+  require 0 <= Int(id) < @incidents.size
+  spec incident = (old @incidents)[Int(id)]
+  spec is_ready = (old self).is_valid()
+    and (old self).holds(frame, incident.contents)
+    and incident.decision.retires_frame
+
+  claim result == incident.decision or result == policy.decide_without_room(incident.contents)
+  claim if is_ready {
     @is_consistent()
       and @has_same_tasks(old self)
+      and @keeps_data(old self)
       and @has_no_new_stray(old self, but: frame)
-      and @incidents.get(Int(id)) is some(it)
-      and if it.decision is :watch {
-        not @is_stray(frame)
-      } else {
-        it.decision is :reload | :migrate | :drop and @is_vacant(frame)
-      }
+      and if result.retires_frame { @is_uncached(frame) } else { not @is_stray(frame) }
   }
 
   owner = @owners[Int(frame)]
   contents = @incidents[Int(id)].contents
+  planned = @incidents[Int(id)].decision
 
   // A clean page leaves the eviction queue first, so that it isn't evicted to make room for itself.
   if owner is :file(page) and contents is :clean_file { @set_block(page, :on_disk) }
+  prove if is_ready {
+    @is_consistent()
+      and @keeps_data(old self)
+      and @has_no_new_stray(old self, but: frame)
+      and @is_leaving(frame, contents)
+  }
 
   spare = @allocate(owner) else {
     decision = policy.decide_without_room(contents)
     @incidents[Int(id)].decision = decision
     if decision is :drop { @incidents[Int(id)].mappings = @unmap_users(frame).size }
-    return
+    return decision
   }
 
+  prove if is_ready {
+    @is_leaving(frame, contents) and @owner(frame) == owner and spare != frame
+  }
+
+  @incidents[Int(id)].mappings = @move_page(frame, spare, contents)
+  planned
+}
+
+// Copies a page if its frame is only weak, and else reads it from disk. Returns its number of
+// users.
+fn Kernel.move_page(edit self, frame: Frame, spare: Frame, contents: Contents) -> Size {
+  spec is_ready = (old self).is_consistent()
+    and (old self).is_leaving(frame, contents)
+    and spare != frame
+    and (old self).is_vacant(spare)
+    and (old self).owner(spare) == (old self).owner(frame)
+
+  claim if is_ready {
+    @is_consistent()
+      and @has_same_tasks(old self)
+      and @keeps_data(old self)
+      and @has_no_new_stray(old self, but: frame)
+      and not @is_stray(spare)
+      and @is_uncached(frame)
+  }
+
+  owner = @owners[Int(frame)]
   if owner is :file(page) and @ram.is_broken(frame) {
     @read_disk(page, spare)
   } else {
@@ -136,7 +179,8 @@ fn Kernel.relocate(edit self, frame: Frame, id: IncidentId) {
     }
   }
 
-  @incidents[Int(id)].mappings = @move_users(frame, spare)
+  prove if is_ready { @is_consistent() and @keeps_data(old self) }
+  @move_users(frame, spare)
 }
 
 // Points each of a frame's users at another frame, and returns how many there were.
@@ -164,11 +208,12 @@ fn Kernel.move_users(edit self, from: Frame, to: Frame) -> Size {
 }
 
 fn Kernel.lose(edit self, frame: Frame, id: IncidentId) {
+  claim if (old self).is_valid() and (old self).is_lost(frame) { @keeps_data(old self) }
   claim if (old self).is_valid() {
     @is_consistent()
       and @has_only_stopped_tasks(old self)
       and @has_no_new_stray(old self, but: frame)
-      and every page: FilePage { @cache_of(page) != frame }
+      and @is_uncached(frame)
   }
 
   // Every user is cut off before any is ended, or the last to end would free the frame.
@@ -194,6 +239,7 @@ fn Kernel.lose(edit self, frame: Frame, id: IncidentId) {
   }
 
   for user in users {
+    invariant if (old self).is_valid() and (old self).is_lost(frame) { @keeps_data(old self) }
     invariant if (old self).is_valid() {
       @is_consistent()
         and @has_only_stopped_tasks(old self)
@@ -211,6 +257,8 @@ fn Kernel.lose(edit self, frame: Frame, id: IncidentId) {
 
 // Signals a task that has touched a lost page, and returns the error for its access.
 fn Kernel.signal_touch(edit self, task: TaskId, id: IncidentId) -> Error {
+  claim if (old self).is_valid() { @preserves(old self) }
+
   @inflict(@task(task).policy.harm_of_signal(), task, id)
   :data_lost(id)
 }
@@ -218,7 +266,7 @@ fn Kernel.signal_touch(edit self, task: TaskId, id: IncidentId) -> Error {
 // Only this ends a task for an incident, so the record can't leave one out.
 fn Kernel.inflict(edit self, harm: Harm, task: TaskId, id: IncidentId) {
   claim if (old self).is_consistent() {
-    @is_consistent() and @has_no_new_stray(old self, but: none)
+    @is_consistent() and @keeps_data(old self) and @has_no_new_stray(old self, but: none)
   }
 
   claim @has_only_stopped_tasks(old self)
@@ -233,13 +281,11 @@ fn Kernel.inflict(edit self, harm: Harm, task: TaskId, id: IncidentId) {
 
 // This is the one case that visits every task, since every task suffers.
 fn Kernel.halt(edit self, id: IncidentId) {
-  claim if (old self).is_valid() { @is_valid() }
-  claim @has_only_stopped_tasks(old self)
+  claim if (old self).is_valid() { @preserves(old self) }
 
   @is_halted = true
   for number in 0..@tasks.size {
-    invariant @has_only_stopped_tasks(old self)
-    invariant if (old self).is_valid() { @is_valid() }
+    invariant if (old self).is_valid() { @preserves(old self) }
 
     if @tasks[number].status is :running { @inflict(:halted, TaskId(number), id) }
   }
@@ -252,6 +298,35 @@ spec fn Kernel.can_be_saved(self, frame: Frame) -> Bool {
 
 spec fn Kernel.holds_clean_page(self, frame: Frame) -> Bool {
   @owners[Int(frame)] is :file(page) and @block(page) is :clean(_, _)
+}
+
+// Whether a frame has a task's or a file's page, which is clean just if `contents` says so.
+spec fn Kernel.holds(self, frame: Frame, contents: Contents) -> Bool {
+  match @owner(frame) {
+    :anonymous => contents is :anonymous
+    :file(page) => @is_backed(page) == (contents is :clean_file)
+    :nobody | :kernel => false
+  }
+}
+
+// The same, once a clean page has left the eviction queue.
+spec fn Kernel.is_leaving(self, frame: Frame, contents: Contents) -> Bool {
+  @holds(frame, contents)
+    and if @owner(frame) is :file(page) {
+      if @is_backed(page) {
+        @cache_of(page) is none and @matches_disk(frame, page)
+      } else {
+        @cache_of(page) == frame
+      }
+    } else {
+      true
+    }
+}
+
+// Whether a frame is destroyed, and held the only copy of a page.
+spec fn Kernel.is_lost(self, frame: Frame) -> Bool {
+  @ram.byte(frame, 0) is none
+    and (@owner(frame) is :anonymous or (@owner(frame) is :file(page) and not @is_backed(page)))
 }
 
 spec fn nobody_ended(before: [Task], after: [Task]) -> Bool {
