@@ -11,8 +11,8 @@ import ./core/pages { Pages }
 import ./core/policy
 import ./core/ram { Ram }
 
-part kernel/access, kernel/allocation, kernel/consistency, kernel/data, kernel/files
-part kernel/incidents, kernel/recovery, kernel/regions, kernel/tasks
+part kernel/access, kernel/allocation, kernel/changes, kernel/consistency, kernel/data
+part kernel/files, kernel/incidents, kernel/recovery, kernel/regions, kernel/tasks
 
 pub type Frame = frames.Frame
 pub type FrameCount = frames.FrameCount

@@ -138,6 +138,10 @@ spec fn Kernel.region_of(self, user: User) -> Region? {
   (try @tasks.get(Int(user.task))).layout.region_of(user.page)
 }
 
+spec fn Kernel.region_at(self, task: TaskId, address: Int) -> Region? {
+  (try @tasks.get(Int(task))).layout.region_of(address.floor_div(@page_size()))
+}
+
 spec fn Kernel.owner(self, frame: Frame) -> Owner { @owners.get(Int(frame)) else :nobody }
 
 spec fn Kernel.block_of(self, page: FilePage) -> Block? {

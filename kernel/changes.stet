@@ -1,0 +1,119 @@
+// What each call that's meant to change the kernel's data does to it. Nothing here is compiled.
+part of hwpoison
+
+// Whether the first `count` of these bytes have been written, and no other data has changed.
+spec fn Kernel.has_written(self, before: Kernel, write: Write, count: Int) -> Bool {
+  opaque
+
+  (every user: User {
+    if not @is_running(user.task) {
+      true
+    } else if user.task == write.task
+        and not write.region.is_shared()
+        and write.reaches(user.page, count) {
+      @region_of(user) == before.region_of(user)
+        and @has_own_copy(user)
+        and every offset in 0..write.page_size {
+          before.task_byte(user, offset) is some(byte)
+            and @own_byte(user, offset) == (write.byte(user.page, offset, count) else byte)
+        }
+    } else {
+      @keeps_page(before, user)
+    }
+  })
+    and every page: FilePage {
+      if write.region.source == :file(page.file, :shared)
+          and write.reaches(write.region.first_page + page.index, count) {
+        every offset in 0..write.page_size {
+          before.file_byte(page, offset) is some(byte)
+            and @file_byte(page, offset)
+              == (write.byte(write.region.first_page + page.index, offset, count) else byte)
+        }
+      } else {
+        @keeps_file_page(before, page)
+      }
+    }
+}
+
+spec data Write { task: TaskId, region: Region, page_size: Int, address: Int, bytes: List<u8> }
+
+// Where a page starts, among the write's bytes.
+spec fn Write.start_of(self, page: Int) -> Int {
+  opaque
+
+  page * @page_size - @address
+}
+
+spec fn Write.reaches(self, page: Int, count: Int) -> Bool {
+  count > 0 and -@page_size < @start_of(page) < count
+}
+
+spec fn Write.byte(self, page: Int, offset: Int, count: Int) -> u8? {
+  at = @start_of(page) + offset
+  if at < count { @bytes.get(at) } else { none }
+}
+
+proof fn pages_are_apart(write: Write, page: Int) {
+  require write.page_size > 0
+  claim every other: Int {
+    if other < page {
+      write.start_of(other) + write.page_size <= write.start_of(page)
+    }
+  }
+
+  claim every other: Int {
+    if other > page {
+      write.start_of(page) + write.page_size <= write.start_of(other)
+    }
+  }
+}
+
+proof fn writes_a_piece(
+  start: Kernel,
+  before: Kernel,
+  after: Kernel,
+  write: Write,
+  done: Size,
+  piece: Piece,
+) {
+  require done + piece.size <= write.bytes.size, write.page_size == before.page_size()
+  require 0 <= piece.offset <= write.page_size - piece.size, done == 0 or piece.offset == 0
+  require write.start_of(piece.page) + piece.offset == done
+
+  user = User { task: write.task, page: piece.page }
+
+  require before.has_written(start, write, done), before.can_touch(user, write.region)
+  require after.changes_only(before, user, write.region)
+  require after.is_patched(before, user, piece.offset, write.bytes[done..done + piece.size])
+
+  claim after.has_written(start, write, done + piece.size)
+
+  pages_are_apart(write, piece.page)
+  unfold before.has_written(start, write, done)
+  unfold after.has_written(start, write, done + piece.size)
+  prove not write.reaches(piece.page, done)
+  prove every offset: Int {
+    before.task_byte(user, offset) == start.task_byte(user, offset)
+  }
+}
+
+proof fn fails_a_piece(start: Kernel, before: Kernel, after: Kernel, write: Write, done: Size) {
+  about after.preserves(before), before.has_written(start, write, done)
+
+  require before.has_written(start, write, done), after.preserves(before)
+
+  claim after.has_written(start, write, done)
+}
+
+proof fn reads_back(before: Kernel, after: Kernel, write: Write) {
+  require after.has_written(before, write, write.bytes.size),
+    after.is_valid(),
+    after.is_running(write.task)
+  require write.page_size == after.page_size(),
+    after.tasks[Int(write.task)].layout.has(write.region)
+  require 0 <= write.address, write.region.first_page * write.page_size <= write.address
+  require write.address + write.bytes.size
+    <= (write.region.first_page + write.region.page_count) * write.page_size
+    <= Int.max_value()
+  claim after.has_bytes(write.task, write.address, write.bytes)
+}
