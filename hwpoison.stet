@@ -56,6 +56,12 @@ pub type Kernel {
     if (old self).is_valid() { @keeps_data(old self) }
   }
 
+  // Those calls each claim what they do change. One that fails has changed no data, unless it's a
+  // write that got partway.
+  claim every pub method except [write] {
+    if fails and (old self).is_valid() { @keeps_data(old self) }
+  }
+
   // Nothing brings a retired frame back.
   claim every method except [task, block] { stay_retired(old @frames, @frames) }
 

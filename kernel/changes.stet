@@ -1,6 +1,63 @@
 // What each call that's meant to change the kernel's data does to it. Nothing here is compiled.
 part of hwpoison
 
+// Whether a new task has just what another had, including its losses, and nothing else has changed.
+spec fn Kernel.has_forked(self, before: Kernel, parent: TaskId, child: TaskId) -> Bool {
+  Int(child) == before.tasks.size
+    and @is_running(child)
+    and @keeps_files(before, but: none)
+    and every user: User {
+      @copies_page(
+        user,
+        before,
+        if user.task == child { User { task: parent, page: user.page } } else { user },
+      )
+    }
+}
+
+// Whether a task has a new region, with no pages of its own, and nothing else has changed.
+spec fn Kernel.has_mapped(
+  self,
+  before: Kernel,
+  task: TaskId,
+  address: Int,
+  page_count: Int,
+  source: Source,
+) -> Bool {
+  region = Region { first_page: address / @page_size(), page_count, source }
+  address % @page_size() == 0 and @keeps_files(before, but: none) and every user: User {
+    if user.task == task and region.covers(user.page) {
+      before.region_of(user) is none and @region_of(user) == region and not @has_own_copy(user)
+    } else {
+      @keeps_page(before, user)
+    }
+  }
+}
+
+spec fn Kernel.has_unmapped(self, before: Kernel, task: TaskId, region: Region) -> Bool {
+  @keeps_files(before, but: none) and every user: User {
+    if user.task == task and region.covers(user.page) {
+      @region_of(user) is none
+    } else {
+      @keeps_page(before, user)
+    }
+  }
+}
+
+// Whether a new file has these contents, followed by zeros, and nothing else has changed.
+spec fn Kernel.has_created(self, before: Kernel, file: FileId, contents: [u8]) -> Bool {
+  Int(file) == before.files.size and @keeps_memory(before, but: none) and every page: FilePage {
+    start = page.index * @page_size()
+    if page.file == file and 0 <= start < contents.size {
+      @is_backed(page) and every offset in 0..@page_size() {
+        @file_byte(page, offset) == (contents.get(start + offset) else 0)
+      }
+    } else {
+      @keeps_file_page(before, page)
+    }
+  }
+}
+
 // Whether the first `count` of these bytes have been written, and no other data has changed.
 spec fn Kernel.has_written(self, before: Kernel, write: Write, count: Int) -> Bool {
   opaque
@@ -116,4 +173,10 @@ proof fn reads_back(before: Kernel, after: Kernel, write: Write) {
     <= (write.region.first_page + write.region.page_count) * write.page_size
     <= Int.max_value()
   claim after.has_bytes(write.task, write.address, write.bytes)
+}
+
+spec fn Kernel.is_unmapping(self, before: Kernel, task: TaskId, region: Region) -> Bool {
+  @is_valid() and @has_same_tasks(before) and every user: User {
+    (user.task == task and region.covers(user.page)) or @keeps_page(before, user)
+  }
 }

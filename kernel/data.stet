@@ -70,9 +70,13 @@ spec fn Kernel.keeps_files(self, before: Kernel, but: FilePage?) -> Bool {
 }
 
 spec fn Kernel.keeps_page(self, before: Kernel, user: User) -> Bool {
-  @region_of(user) == before.region_of(user)
-    and @has_own_copy(user) == before.has_own_copy(user)
-    and every offset: Int { @own_byte(user, offset) == before.own_byte(user, offset) }
+  @copies_page(user, before, user)
+}
+
+spec fn Kernel.copies_page(self, user: User, before: Kernel, original: User) -> Bool {
+  @region_of(user) == before.region_of(original)
+    and @has_own_copy(user) == before.has_own_copy(original)
+    and every offset: Int { @own_byte(user, offset) == before.own_byte(original, offset) }
 }
 
 // A page that had a sound copy on disk also still has one.

@@ -21,6 +21,8 @@ type Block =
 
 // Puts a file on the disk. It's padded with zeros to a whole number of pages.
 pub fn Kernel.create_file(edit self, contents: [u8]) -> FileId fails Error {
+  claim if succeeds and (old self).is_valid() { @has_created(old self, result, contents) }
+
   @check_up()
   disk = Pages.new(contents, @page_size())
   blocks = List.filled(disk.count(), Block.on_disk)
@@ -30,6 +32,10 @@ pub fn Kernel.create_file(edit self, contents: [u8]) -> FileId fails Error {
 
 // Maps a whole file, and returns its address. Each page is read in when it's first touched.
 pub fn Kernel.map_file(edit self, task: TaskId, file: FileId, sharing: Sharing) -> Int fails Error {
+  claim if succeeds and (old self).is_valid() {
+    @has_mapped(old self, task, result, @files[Int(file)].blocks.size, :file(file, sharing))
+  }
+
   @check_running(task)
   @check_file(file)
   @add_region(task, @files[Int(file)].blocks.size, :file(file, sharing))
