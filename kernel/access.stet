@@ -93,6 +93,10 @@ pub fn Kernel.write(edit self, task: TaskId, address: Int, bytes: [u8]) fails Er
 // page, so that nothing is left of the lost one. In a shared mapping this mends the file for
 // everyone, and anywhere else only this task's page.
 pub fn Kernel.restore(edit self, task: TaskId, address: Int, contents: [u8]) fails Error {
+  claim if succeeds and (old self).is_valid() {
+    @has_restored(old self, User { task, page: address / @page_size() }, contents)
+  }
+
   @check_up()
   if contents.size != @page_size() { fail Error.bad_size }
   region = @region_for(task, address, contents.size)

@@ -58,6 +58,52 @@ spec fn Kernel.has_created(self, before: Kernel, file: FileId, contents: [u8]) -
   }
 }
 
+// Whether the pages that had their only copy in a frame are lost, and nothing else has changed.
+spec fn Kernel.has_destroyed(self, before: Kernel, frame: Frame) -> Bool {
+  (every user: User {
+    if not @is_running(user.task) {
+      true
+    } else if before.maps(user, frame) and before.has_own_copy(user) {
+      @region_of(user) == before.region_of(user)
+        and @has_own_copy(user)
+        and every offset: Int { @own_byte(user, offset) is none }
+    } else {
+      @keeps_page(before, user)
+    }
+  })
+    and every page: FilePage {
+      if before.cache_of(page) == frame and not before.is_backed(page) {
+        every offset: Int { @file_byte(page, offset) is none }
+      } else {
+        @keeps_file_page(before, page)
+      }
+    }
+}
+
+// Whether a file's page now has only its copy in memory, if any, and nothing else has changed.
+spec fn Kernel.has_spoiled(self, before: Kernel, page: FilePage) -> Bool {
+  @keeps_memory(before, but: none)
+    and @keeps_files(before, but: page)
+    and not @is_backed(page)
+    and every offset: Int {
+      @file_byte(page, offset)
+        == if before.cache_of(page) is some(frame) and not before.is_destroyed(frame) {
+          before.file_byte(page, offset)
+        } else {
+          none
+        }
+    }
+}
+
+// Whether a page that was lost now has these contents, and nothing else has changed.
+spec fn Kernel.has_restored(self, before: Kernel, user: User, contents: [u8]) -> Bool {
+  before.region_of(user) is some(region)
+    and before.task_byte(user, 0) is none
+    and contents.size == @page_size()
+    and @changes_only(before, user, region)
+    and every at, byte in contents { @task_byte(user, at) == byte }
+}
+
 // Whether the first `count` of these bytes have been written, and no other data has changed.
 spec fn Kernel.has_written(self, before: Kernel, write: Write, count: Int) -> Bool {
   opaque
@@ -179,4 +225,9 @@ spec fn Kernel.is_unmapping(self, before: Kernel, task: TaskId, region: Region) 
   @is_valid() and @has_same_tasks(before) and every user: User {
     (user.task == task and region.covers(user.page)) or @keeps_page(before, user)
   }
+}
+
+// Whether a file's page has a sound copy on disk, unless it has none anywhere.
+spec fn Kernel.is_saved(self, page: FilePage) -> Bool {
+  @is_backed(page) or @file_byte(page, 0) is none
 }

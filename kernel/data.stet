@@ -45,6 +45,8 @@ spec fn Kernel.is_backed(self, page: FilePage) -> Bool {
   @block_of(page) is some(:on_disk | :clean(_, _))
 }
 
+spec fn Kernel.is_destroyed(self, frame: Frame) -> Bool { @ram.byte(frame, 0) is none }
+
 spec fn Kernel.disk_byte(self, page: FilePage, offset: Int) -> u8 {
   if @files.get(Int(page.file)) is some(file) { file.disk.byte(page.index, offset) } else { 0 }
 }

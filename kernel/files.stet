@@ -44,10 +44,19 @@ pub fn Kernel.map_file(edit self, task: TaskId, file: FileId, sharing: Sharing) 
 // Writes a file's changes to disk, which makes its pages clean again. If any of its pages is lost,
 // it writes the others and then fails, each time that it's called.
 pub fn Kernel.sync(edit self, file: FileId) fails Error {
+  claim if (old self).is_valid() and not old @is_halted {
+    every index: Int { @is_saved(FilePage { file, index }) }
+  }
+
   @check_file(file)
   var first_loss: IncidentId? = none
   for index in 0..@files[Int(file)].blocks.size {
     invariant if (old self).is_valid() { @preserves(old self) }
+    invariant if (old self).is_valid() {
+      every it: Int {
+        index <= it < (old @files)[Int(file)].blocks.size or @is_saved(FilePage { file, index: it })
+      }
+    }
 
     page = FilePage { file, index }
     if @block(page) is :dirty(frame) | :unbacked(frame) {
@@ -62,6 +71,8 @@ pub fn Kernel.sync(edit self, file: FileId) fails Error {
 
 // Spoils a page's copy on disk, until it's next written. The kernel learns of it at once.
 pub fn Kernel.inject_disk_failure(edit self, page: FilePage) fails Error {
+  claim if succeeds and (old self).is_valid() { @has_spoiled(old self, page) }
+
   @check_file(page.file)
   if not 0 <= page.index < @files[Int(page.file)].blocks.size { fail Error.no_such_page }
   @files[Int(page.file)].disk.fill(page.index, 0xee)
@@ -74,6 +85,8 @@ pub fn Kernel.inject_disk_failure(edit self, page: FilePage) fails Error {
 
 // Returns the frame that caches a file's page, if one does.
 pub fn Kernel.cached_frame(self, page: FilePage) -> Frame? {
+  claim result == @cache_of(page)
+
   match try @files.get(Int(page.file))?.blocks.get(page.index) {
     :clean(frame, _) | :dirty(frame) | :unbacked(frame) => frame
     :on_disk | :unreadable | :lost(_) => none
