@@ -12,7 +12,7 @@ import ./core/policy
 import ./core/ram { Ram }
 
 part kernel/access, kernel/allocation, kernel/changes, kernel/consistency, kernel/data
-part kernel/files, kernel/incidents, kernel/recovery, kernel/regions, kernel/tasks
+part kernel/files, kernel/harm, kernel/incidents, kernel/recovery, kernel/regions, kernel/tasks
 
 pub type Frame = frames.Frame
 pub type FrameCount = frames.FrameCount
@@ -60,6 +60,16 @@ pub type Kernel {
   // write that got partway.
   claim every pub method except [write] {
     if fails and (old self).is_valid() { @keeps_data(old self) }
+  }
+
+  // A task is only ended if one of its own pages has lost its data, which a clean page never has.
+  claim every pub method except [exit, inject_failure, inject_weakness, scrub] {
+    if (old self).is_valid() { @spares_the_whole(old self) }
+  }
+
+  // The kernel is never given a destroyed frame, which would halt it later.
+  claim every method except [task, block, inject_failure, inject_silent_failure] {
+    if (old self).has_its_own_pages() { @has_its_own_pages() }
   }
 
   // Nothing brings a retired frame back.

@@ -51,7 +51,7 @@ pub fn Kernel.sync(edit self, file: FileId) fails Error {
   @check_file(file)
   var first_loss: IncidentId? = none
   for index in 0..@files[Int(file)].blocks.size {
-    invariant if (old self).is_valid() { @preserves(old self) }
+    invariant if (old self).is_valid() { @preserves(old self) and @spares_the_whole(old self) }
     invariant if (old self).is_valid() {
       every it: Int {
         index <= it < (old @files)[Int(file)].blocks.size or @is_saved(FilePage { file, index: it })
