@@ -72,6 +72,11 @@ pub type Kernel {
     if (old self).has_its_own_pages() { @has_its_own_pages() }
   }
 
+  // A task that's killed or halted is among the victims of the incident that its status names.
+  claim every method except [task, block, end] {
+    if (old self).names_the_stopped() { @names_the_stopped() }
+  }
+
   // Nothing brings a retired frame back.
   claim every method except [task, block] { stay_retired(old @frames, @frames) }
 
@@ -128,7 +133,7 @@ Error is Shown {
 }
 
 pub fn Kernel.new(frame_count: FrameCount, page_size: PageSize = 4096) -> Kernel {
-  claim result.is_valid()
+  claim result.is_valid() and result.has_its_own_pages() and result.names_the_stopped()
 
   Kernel {
     ram: Ram.new(frame_count, page_size),
