@@ -11,8 +11,11 @@ import ./core/pages { Pages }
 import ./core/policy
 import ./core/ram { Ram }
 
-part kernel/access, kernel/allocation, kernel/changes, kernel/consistency, kernel/data
-part kernel/files, kernel/harm, kernel/incidents, kernel/recovery, kernel/regions, kernel/tasks
+part kernel/access, kernel/allocation, kernel/files, kernel/incidents, kernel/recovery
+part kernel/regions, kernel/tasks
+
+// The terms that the claims use, and the lemmas behind their proofs. None of these is compiled.
+part rules/changes, rules/consistency, rules/data, rules/harm, proofs/access, proofs/recovery
 
 pub type Frame = frames.Frame
 pub type FrameCount = frames.FrameCount
@@ -77,9 +80,10 @@ pub type Kernel {
     if (old self).names_the_stopped() { @names_the_stopped() }
   }
 
-  // Nothing brings a retired frame back.
+  // Nothing brings a retired frame back. `task` and `block` only lend a place.
   claim every method except [task, block] { stay_retired(old @frames, @frames) }
 
+  // An address always means the same page.
   claim every method except [task, block] { @page_size() == old @page_size() }
 
   // A halted machine refuses every call that could change it.

@@ -12,7 +12,7 @@ pub type Chains<T: Plain> {
   heads: List<u32>,
   nodes: List<Node<T>>,
   vacant: u32,
-  tags: ProofOnly<List<Tag>>,  // One for each node.
+  tags: ProofOnly<List<Tag>>,  // One for each node, for the claims.
 }
 
 // The filler occupies node 0, and is never returned.
@@ -176,6 +176,7 @@ spec fn Chains.previous(self, at: Int) -> Int {
   if 0 <= at < @nodes.size { @nodes[at].previous } else { 0 }
 }
 
+// A list's head is its node of lowest rank, and is 0 just if it has no nodes.
 spec fn Chains.has_heads(self) -> Bool {
   (every chain, head in @heads { head == 0 or tag(@tags, head).chain == chain })
     and every at, it in @tags {
@@ -208,6 +209,7 @@ spec fn Chains.has_ranks(self) -> Bool {
   }
 }
 
+// The vacant nodes lead only to each other, and no two lead to the same one.
 spec fn Chains.has_vacancies(self) -> Bool {
   @vacant < @tags.size and @tags[@vacant].chain < 0 and every at in 1..@tags.size {
     @tags[at].chain >= 0

@@ -19,7 +19,10 @@ pub fn Kernel.read(edit self, task: TaskId, address: Int, size: Size) -> List<u8
 
 // The same as `read`, without allocating. If a page fails, the buffer has the pages before it.
 pub fn Kernel.read_into(edit self, task: TaskId, address: Int, edit buffer: [u8]) fails Error {
+  // A read that succeeds gives the task's own bytes, so none of them was lost.
   claim if succeeds and (old self).is_valid() { (old self).has_bytes(task, address, buffer) }
+
+  // Damage that it finds in a clean page does no harm.
   claim if (old self).is_valid() and (old self).is_intact(task, address, buffer.size) {
     @spares_all(old self) and not fails :data_lost(_)
   }
@@ -428,88 +431,4 @@ fn Kernel.new_private_frame(edit self, user: User) -> Frame {
   @disconnect(user)
   @connect(user, frame)
   frame
-}
-
-// Whether the kernel is valid, and a running task has this page in this region.
-spec fn Kernel.can_touch(self, user: User, region: Region) -> Bool {
-  @is_valid() and @is_running(user.task) and @region_of(user) == region
-}
-
-// The same, for a region that isn't shared.
-spec fn Kernel.can_own(self, user: User) -> Bool {
-  @region_of(user) is some(region) and not region.is_shared() and @can_touch(user, region)
-}
-
-spec fn Kernel.is_view(self, view: View, user: User, region: Region) -> Bool {
-  match view {
-    :mapped(mapping) => @entry(user) == :present(mapping)
-    :unwritten => @entry(user) is none and region.source is :zeros
-    :file(page) => @entry(user) is none and region.shown(user.page) == page
-    :unreadable | :lost(_) => (@entry(user) is some(:lost(_))
-        or (@entry(user) is none
-          and region.shown(user.page) is some(page)
-          and @cache_of(page) is none))
-      and every offset: Int { @task_byte(user, offset) is none }
-  }
-}
-
-// Whether a frame has the bytes that a task's page had, unless it's destroyed.
-spec fn Kernel.has_copy_in(self, frame: Frame, before: Kernel, user: User) -> Bool {
-  every offset: Int {
-    if @ram.byte(frame, offset) is some(byte) { before.task_byte(user, offset) == byte }
-  }
-}
-
-// Whether no data has changed but a task's page, which is a file's if its region is shared.
-spec fn Kernel.changes_only(self, before: Kernel, user: User, region: Region) -> Bool {
-  @can_touch(user, region)
-    and @has_only_stopped_tasks(before)
-    and if region.is_shared() {
-      @keeps_memory(before, but: none) and @keeps_files(before, but: region.shown(user.page))
-    } else {
-      @keeps_memory(before, but: user) and @keeps_files(before, but: none) and @has_own_copy(user)
-    }
-}
-
-// Whether writing to a frame would change a task's page, and no other.
-spec fn Kernel.is_writable(self, frame: Frame, before: Kernel, user: User, region: Region) -> Bool {
-  @changes_only(before, user, region)
-    and @has_copy_in(frame, before, user)
-    and if region.is_shared() {
-      region.shown(user.page) is some(page) and @block_of(page) == :dirty(frame)
-    } else {
-      @is_only_user(user, frame)
-    }
-}
-
-spec fn Kernel.is_only_user(self, user: User, frame: Frame) -> Bool {
-  @owner(frame) is :anonymous and every other: User { @maps(other, frame) == (other == user) }
-}
-
-// Whether a task has been given a frame of its own, and no other data has changed.
-spec fn Kernel.has_given(self, frame: Frame, before: Kernel, user: User) -> Bool {
-  @is_valid()
-    and @has_same_tasks(before)
-    and @is_only_user(user, frame)
-    and @keeps_memory(before, but: user)
-    and @keeps_files(before, but: none)
-}
-
-// Whether a page that wasn't lost now has these bytes in place of its own, from `start` on.
-spec fn Kernel.is_patched(self, before: Kernel, user: User, start: Int, bytes: [u8]) -> Bool {
-  every offset in 0..before.page_size() {
-    before.task_byte(user, offset) is some(byte)
-      and @task_byte(user, offset) == (bytes.get(offset - start) else byte)
-  }
-}
-
-proof fn piece_has_bytes(kernel: Kernel, task: TaskId, address: Int, piece: Piece, bytes: [u8]) {
-  claim if 0 <= address <= Int.max_value() - bytes.size
-      and piece.page * kernel.page_size() + piece.offset == address
-      and 0 <= piece.offset <= kernel.page_size() - bytes.size
-      and every at, byte in bytes {
-        kernel.task_byte(User { task, page: piece.page }, piece.offset + at) == byte
-      } {
-    kernel.has_bytes(task, address, bytes)
-  }
 }

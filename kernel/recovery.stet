@@ -140,7 +140,7 @@ fn Kernel.recover(edit self, frame: Frame, discovery: Discovery) -> IncidentId {
   id
 }
 
-// Moves a page to another frame, if there's room. Returns what was done in the end.
+// Moves a page to another frame, if there's room. Returns the decision as it turned out.
 fn Kernel.relocate(edit self, frame: Frame, id: IncidentId) -> Decision {
   require 0 <= Int(id) < @incidents.size
   spec incident = (old @incidents)[Int(id)]
@@ -185,8 +185,7 @@ fn Kernel.relocate(edit self, frame: Frame, id: IncidentId) -> Decision {
   planned
 }
 
-// Copies a page if its frame is only weak, and else reads it from disk. Returns its number of
-// users.
+// Copies a page if its frame is only weak, and else reads it from disk. Returns its user count.
 fn Kernel.move_page(edit self, frame: Frame, spare: Frame, contents: Contents) -> Size {
   spec is_ready = (old self).is_consistent()
     and (old self).is_leaving(frame, contents)
@@ -340,42 +339,4 @@ fn Kernel.halt(edit self, id: IncidentId) {
 
     if @tasks[number].status is :running { @inflict(:halted, TaskId(number), id) }
   }
-}
-
-// Whether a frame's data outlives its damage: it can still be read, or the disk has a sound copy.
-spec fn Kernel.can_be_saved(self, frame: Frame) -> Bool {
-  not @ram.is_broken(frame) or @holds_clean_page(frame)
-}
-
-spec fn Kernel.holds_clean_page(self, frame: Frame) -> Bool {
-  @owners[Int(frame)] is :file(page) and @block(page) is :clean(_, _)
-}
-
-// Whether a frame has a task's or a file's page, which is clean just if `contents` says so.
-spec fn Kernel.holds(self, frame: Frame, contents: Contents) -> Bool {
-  match @owner(frame) {
-    :anonymous => contents is :anonymous
-    :file(page) => @is_backed(page) == (contents is :clean_file)
-    :nobody | :kernel => false
-  }
-}
-
-// The same, once a clean page has left the eviction queue.
-spec fn Kernel.is_leaving(self, frame: Frame, contents: Contents) -> Bool {
-  @holds(frame, contents)
-    and if @owner(frame) is :file(page) {
-      if @is_backed(page) {
-        @cache_of(page) is none and @matches_disk(frame, page)
-      } else {
-        @cache_of(page) == frame
-      }
-    } else {
-      true
-    }
-}
-
-// Whether a frame is destroyed, and held the only copy of a page.
-spec fn Kernel.is_lost(self, frame: Frame) -> Bool {
-  @is_destroyed(frame)
-    and (@owner(frame) is :anonymous or (@owner(frame) is :file(page) and not @is_backed(page)))
 }
