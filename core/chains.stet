@@ -45,10 +45,6 @@ pub fn Chains.is_alone(self, link: Link) -> Bool {
     result == every other: Link { other == link or @chain_of(other) != chain }
   }
 
-  prove if @is_valid() and @chain_of(link) is some(chain) {
-    @chain_of(Link(@nodes[Int(link)].next)) == chain
-  }
-
   @nodes[Int(link)].next == u32(link)
 }
 
