@@ -21,8 +21,10 @@
 ## Other rules
 - A page's users are the tasks that have it in their page tables. A task that maps a file's page but
   hasn't touched it, or hasn't since it was evicted, hears of its loss on a touch, whatever its policy.
-- A halt is the one exception to rule 7: its record lists every running task. After it, every call
+- A halt is the one case that visits every task: its record lists every running task. After it, every call
   that would change the kernel fails with `:halted`.
+- If no frame is free, moving or reloading a page evicts a clean one, and so takes that one out of its
+  own users' page tables too. None of them suffers, or appears in the record.
 - An error destroys a whole frame, and not just one cache line of it.
 - Running out of memory fails the access and ends no task. Only clean pages are evicted, oldest
   first, so changed pages fill memory until they're synced.
@@ -33,4 +35,6 @@
 - A signal stays queued even if its page is restored meanwhile, and `restore` then fails with
   `:not_lost`.
 - A restored page of a file counts as changed until it's synced.
+- If several of a file's pages are lost, `sync` reports the one that comes first in the file.
+- A fork gets none of the signals that are queued for its parent.
 - A bad disk block isn't a memory incident, and gets no record of its own.

@@ -77,26 +77,64 @@ An incident on a page with one user takes about 0.1 µs, plus the time to copy t
 machine has a thousand tasks or a million. test/scale.stet measures that.
 
 ## What's proved
+These hold after any sequence of calls on a new `Kernel`. rules/ defines the terms that the claims use.
+
+**No task reads lost data.** A page is lost from the moment that its only sound copy is destroyed,
+whether or not the kernel has noticed.
+- A read that succeeds gives just the bytes that the task has at those addresses, and none of them
+  is lost. That holds across pages, and for memory that should read as zeros.
+- A write that succeeds reads back. It changes no other byte, and reaches other tasks only through a
+  shared mapping. One that fails has written at most a first part of its bytes. Neither writes to a
+  lost page.
+- A destroyed frame loses just the pages that had their only copy in it, and a bad disk block loses
+  at most its own page. Only `restore` gives a lost page bytes again.
+- A fork has its parent's bytes and its parent's losses. A new file has the contents that it was
+  given, and a new region shows its file, or zeros.
+- Nothing else changes a byte of a file or of a running task's mapped memory. That includes reloading,
+  copying away, evicting, syncing and scrubbing.
+
+**A clean page costs no task its life.**
+- A file's page has a sound copy on disk when it's created, and after a sync unless it's lost. It keeps
+  that until it's written through a shared mapping, or its disk block is spoiled.
+- Destroying the frame that caches such a page ends nobody and doesn't halt the machine. Nor does
+  a report that a readable frame is weakening.
+- A read or a write of pages that all have their data ends nobody and doesn't fail with `:data_lost`,
+  even if it finds their frames destroyed.
+- Short of a halt, `inject_failure` ends only tasks that have that frame in their page tables. Any
+  other call but `exit`, such as a sync or a scrub, ends only tasks that map a lost page.
+
+**A retired page stays out of use.**
 - The allocator never hands out a retired or damaged frame, and no call brings a retired frame back.
+- No page table or file leads to a frame that's free or retired.
 - `usable_frames` is always the number of frames that aren't retired, so each is subtracted just once.
 - Recovering from a destroyed frame retires it.
-- Recovering from a clean page, or from a weakening one that can still be read, ends no task and
-  doesn't halt the machine. That the kernel tracks correctly which pages are clean is only tested.
-- The policy never chooses to copy a destroyed page, reloads or drops only a clean one, and halts
-  exactly when the kernel's own memory is destroyed.
+
+**The rest.**
+- A frame's reverse links are exactly the page table entries that point at it.
+- The machine halts only when the kernel's own memory is destroyed. After that, every call that could
+  change it fails with `:halted` and changes nothing.
+- A task that's killed or halted is among the victims of the incident that its status names.
+- The policy never chooses to copy a destroyed page, and reloads or drops only a clean one.
+
+The proofs are about calls that return or fail. They don't show that a call ends without a panic, or
+that an access which should succeed does. For example, they'd allow a needless `:out_of_memory`.
 
 ## What's checked on every call
+Each of these would be a panic, as would an index that's out of range.
 - No byte is read from or written to a destroyed frame.
 - A page is read from disk only if it's marked as current there.
 - No frame is freed or retired while it has a reverse link.
+- Only a clean page is evicted.
 
 ## What's only tested
-Random workloads and faults are run against a plain model that finds a page's users by scanning every
-task (tests/model.tests). That tests that:
-- Every read gives the bytes last written, or fails. Lost data never comes back through a fork, a
-  copy, a sync or an older version on disk.
-- A page that was reloaded, dropped or copied away costs no task its life later either.
-- The reverse links find all of a page's users, and each record names just the tasks that suffered.
-- No frame leaks, and no page table keeps a retired one.
+Random workloads and faults, on two files, are run against a plain model that finds a page's users by
+scanning every task (tests/model.tests). That and the examples in tests/ test that:
+- No call panics, and an access to good data succeeds unless no frame is free and none can be evicted.
+- A page is only dropped, or left weakening in place, if there's no room or it's the kernel's own.
+- Each user of a lost page is ended, warned or deferred as its policy says, and gets just its own
+  signals. A failed access or sync names the right incident.
+- Every incident has a record, with the right page, finder, count of mappings and victims.
+- A read or a write that fails partway has done all of the pages before that one.
+- The oldest clean page is evicted first, and no frame leaks.
 
 That recovery doesn't scan other tasks is only tested by running it among a million of them.
