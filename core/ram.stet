@@ -35,7 +35,7 @@ pub fn Ram.page(self, frame: Frame) -> [u8] {
 }
 
 pub fn Ram.write(edit self, frame: Frame, start: Int, bytes: [u8]) {
-  require not @is_broken(frame)
+  require not @is_broken(frame), 0 <= start <= @page_size() - bytes.size
   claim only_changed(old self, self, frame)
   claim every offset: Int {
     @byte(frame, offset) == (bytes.get(offset - start) else (old self).byte(frame, offset))
