@@ -16,6 +16,7 @@ fn main() {
   lose_a_page_of(1_000_000)
   run_fleet(5_000)
   boot_a_large_server()
+  fork_after_freeing(1_000_000)
 }
 
 // One task's page fails over and over, while the other tasks mind their own.
@@ -97,6 +98,21 @@ fn boot_a_large_server() {
   report("GiB scrubbed", start, 256)
   check(kernel.usable_frames() == count - 2, "usable memory is off")
   check(kernel.read(task, heap, 4) == "data", "bad data")
+}
+
+// A server frees the heap that it needed to start, and then forks a worker for each request.
+fn fork_after_freeing(page_count: Size) {
+  var kernel = Kernel.new(1 << 21, page_size: 1)
+  server = kernel.spawn()
+  kernel.write(server, kernel.map_anonymous(server, 1), "x")
+  heap = kernel.map_anonymous(server, page_count)
+  kernel.write(server, heap, List.filled(page_count, u8(1)))
+  kernel.unmap(server, heap)
+
+  start = Clock.monotonic()
+  for _ in 0..20_000 { kernel.exit(kernel.fork(server)) }
+  report("fork of a task that has freed {page_count.with_commas()} pages", start, 20_000)
+  check(Clock.monotonic() - start < 1s, "a fork paid for pages that its parent had freed")
 }
 
 fn frame_at(kernel: Kernel, task: TaskId, address: Int) -> Frame {
