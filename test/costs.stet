@@ -1,0 +1,112 @@
+// A call's cost depends on what it's about, and not on what else has happened in the machine. This
+// times each job on a small kernel, and again on one that has each burden.
+import hwpoison { FileId, Frame, Kernel, Policy, TaskId }
+
+const burden_size = 200_000
+const rounds = 200
+
+// A job that goes through its burden is hundreds of times slower, so this leaves room for noise.
+const most_slowdown = 20
+
+type Burden = freed_pages | evicted_pages | freed_regions | ended_tasks | past_incidents
+type Job = spawn | fork | map | access | sync | kernel_frame | reload | migrate | lose | trip
+
+type Rig { kernel: Kernel, task: TaskId, file: FileId, code: Int, heap: Int }
+
+fn main() -> u8 {
+  var small = Rig.new(), is_passing = true
+  usual = Job.all.map(job => small.time(job))
+  for burden in Burden.all {
+    var rig = Rig.new()
+    rig.add(burden)
+    for job in Job.all {
+      taken = rig.time(job)
+      if taken > (usual[Int(job)] + 10us) * most_slowdown {
+        Console.print("with {burden.name}, {job.name} takes {taken} and not {usual[Int(job)]}")
+        is_passing = false
+      }
+    }
+  }
+
+  if is_passing { 0 } else { 1 }
+}
+
+fn Rig.new() -> Rig {
+  var kernel = Kernel.new(2 * burden_size, page_size: 1)
+  task = kernel.spawn(Policy { timing: :immediate, catches_signal: true })
+  file = kernel.create_file("c")
+  code = kernel.map_file(task, file, :shared)
+  heap = kernel.map_anonymous(task, 1)
+  kernel.write(task, heap, "h")
+  Rig { kernel, task, file, code, heap }
+}
+
+fn Rig.add(edit self, burden: Burden) {
+  bytes = List.filled(burden_size, u8(1))
+  match burden {
+    :freed_pages => {
+      address = @kernel.map_anonymous(@task, burden_size)
+      @kernel.write(@task, address, bytes)
+      @kernel.unmap(@task, address)
+    }
+    :evicted_pages => {
+      address = @kernel.map_file(@task, @kernel.create_file(bytes), :private)
+      _ = @kernel.read(@task, address, burden_size)
+      hog = @kernel.spawn()
+      size = @kernel.free_frames() + burden_size
+      @kernel.write(hog, @kernel.map_anonymous(hog, size), List.filled(size, u8(1)))
+      @kernel.exit(hog)
+    }
+    :freed_regions => {
+      addresses = List.filled_by(burden_size, _ => @kernel.map_anonymous(@task, 1))
+      for address in reverse addresses { @kernel.unmap(@task, address) }
+    }
+    :ended_tasks => for _ in 0..burden_size { @run(:fork) }
+    :past_incidents => for _ in 0..burden_size { @run(:lose) }
+  }
+}
+
+// Takes the best of several tries, so that a busy host doesn't count.
+fn Rig.time(edit self, job: Job) -> Duration {
+  var best: Duration = 1h
+  for _ in 0..7 {
+    start = Clock.monotonic()
+    for _ in 0..rounds { @run(job) }
+    best = min(best, Clock.monotonic() - start)
+  }
+
+  best
+}
+
+// Each job leaves the task as it found it.
+fn Rig.run(edit self, job: Job) {
+  match job {
+    :spawn => @kernel.exit(@kernel.spawn())
+    :fork => @kernel.exit(@kernel.fork(@task))
+    :map => @kernel.unmap(@task, @kernel.map_file(@task, @file, :private))
+    :access => @kernel.write(@task, @heap, @kernel.read(@task, @code, 1))
+    :sync => {
+      @kernel.write(@task, @code, "c")
+      @kernel.sync(@file)
+    }
+    :kernel_frame => @kernel.free_kernel_frame(@kernel.allocate_kernel_frame())
+    :reload => {
+      _ = @kernel.read(@task, @code, 1)
+      _ = @kernel.inject_failure(@frame_at(@code))
+    }
+    :migrate => _ = @kernel.inject_weakness(@frame_at(@heap))
+    :lose => {
+      _ = @kernel.inject_failure(@frame_at(@heap))
+      for signal in @kernel.take_signals(@task) { @kernel.restore(@task, signal.address, "h") }
+    }
+    :trip => {
+      _ = @kernel.read(@task, @code, 1)
+      @kernel.inject_silent_failure(@frame_at(@code))
+      _ = @kernel.read(@task, @code, 1)
+    }
+  }
+}
+
+fn Rig.frame_at(self, address: Int) -> Frame {
+  @kernel.frame_of(@task, address) else panic("that page is in memory")
+}
