@@ -17,6 +17,7 @@ fn main() {
   run_fleet(5_000)
   boot_a_large_server()
   fork_after_freeing(1_000_000)
+  unmap_oldest_first(300_000)
 }
 
 // One task's page fails over and over, while the other tasks mind their own.
@@ -113,6 +114,20 @@ fn fork_after_freeing(page_count: Size) {
   for _ in 0..20_000 { kernel.exit(kernel.fork(server)) }
   report("fork of a task that has freed {page_count.with_commas()} pages", start, 20_000)
   check(Clock.monotonic() - start < 1s, "a fork paid for pages that its parent had freed")
+}
+
+// A server closes its buffers in the order that it opened them.
+fn unmap_oldest_first(region_count: Size) {
+  var kernel = Kernel.new(region_count, page_size: 1)
+  server = kernel.spawn()
+  buffers = List.filled_by(region_count, _ => kernel.map_anonymous(server, 1))
+  for buffer in buffers { kernel.write(server, buffer, "x") }
+
+  start = Clock.monotonic()
+  for buffer in buffers { kernel.unmap(server, buffer) }
+  report("unmap among {region_count.with_commas()} regions", start, region_count)
+  check(Clock.monotonic() - start < 3s, "an unmap paid for the task's other regions")
+  check(kernel.free_frames() == region_count, "a frame leaked")
 }
 
 fn frame_at(kernel: Kernel, task: TaskId, address: Int) -> Frame {
