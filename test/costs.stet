@@ -1,5 +1,5 @@
-// A call's cost depends on what it's about, and not on what else has happened in the machine. This
-// times each job on a small kernel, and again on one that has each burden.
+// A call's cost depends on what it's about, and not on what else the machine holds or once held.
+// This times each job on a small kernel, and again on one that has each burden.
 import hwpoison { FileId, Frame, Kernel, Policy, TaskId }
 
 const burden_size = 200_000
@@ -8,10 +8,32 @@ const rounds = 200
 // A job that goes through its burden is hundreds of times slower, so this leaves room for noise.
 const most_slowdown = 20
 
-type Burden = freed_pages | evicted_pages | freed_regions | ended_tasks | past_incidents
-type Job = spawn | fork | map | access | sync | kernel_frame | reload | migrate | lose | trip
+type Burden =
+  | pages
+  | regions
+  | tasks
+  | files
+  | queued_signals
+  | freed_pages
+  | evicted_pages
+  | freed_regions
+  | ended_tasks
+  | past_incidents
 
-type Rig { kernel: Kernel, task: TaskId, file: FileId, code: Int, heap: Int }
+type Job =
+  | spawn
+  | fork
+  | map
+  | remap
+  | access
+  | sync
+  | kernel_frame
+  | reload
+  | migrate
+  | lose
+  | trip
+
+type Rig { kernel: Kernel, task: TaskId, file: FileId, code: Int, heap: Int, buffers: Deque<Int> }
 
 fn main() -> u8 {
   var small = Rig.new(), is_passing = true
@@ -20,6 +42,8 @@ fn main() -> u8 {
     var rig = Rig.new()
     rig.add(burden)
     for job in Job.all {
+      // A fork copies these, so they're what it's about.
+      if job is :fork and burden is :pages | :regions { continue }
       taken = rig.time(job)
       if taken > (usual[Int(job)] + 10us) * most_slowdown {
         Console.print("with {burden.name}, {job.name} takes {taken} and not {usual[Int(job)]}")
@@ -38,12 +62,29 @@ fn Rig.new() -> Rig {
   code = kernel.map_file(task, file, :shared)
   heap = kernel.map_anonymous(task, 1)
   kernel.write(task, heap, "h")
-  Rig { kernel, task, file, code, heap }
+  buffers = Deque.of([kernel.map_anonymous(task, 1)])
+  Rig { kernel, task, file, code, heap, buffers }
 }
 
 fn Rig.add(edit self, burden: Burden) {
   bytes = List.filled(burden_size, u8(1))
   match burden {
+    :pages => @kernel.write(@task, @kernel.map_anonymous(@task, burden_size), bytes)
+    :regions => for _ in 0..burden_size { @buffers.push_back(@kernel.map_anonymous(@task, 1)) }
+    :tasks => for _ in 0..burden_size {
+      other = @kernel.spawn()
+      @kernel.write(other, @kernel.map_anonymous(other, 1), "o")
+    }
+    :files => {
+      other = @kernel.spawn()
+      for _ in 0..burden_size {
+        @kernel.write(other, @kernel.map_file(other, @kernel.create_file("f"), :shared), "o")
+      }
+    }
+    :queued_signals => for _ in 0..burden_size {
+      _ = @kernel.inject_failure(@frame_at(@heap))
+      @kernel.restore(@task, @heap, "h")
+    }
     :freed_pages => {
       address = @kernel.map_anonymous(@task, burden_size)
       @kernel.write(@task, address, bytes)
@@ -84,6 +125,10 @@ fn Rig.run(edit self, job: Job) {
     :spawn => @kernel.exit(@kernel.spawn())
     :fork => @kernel.exit(@kernel.fork(@task))
     :map => @kernel.unmap(@task, @kernel.map_file(@task, @file, :private))
+    :remap => {
+      @kernel.unmap(@task, @buffers.pop_front() else panic("there's always a buffer"))
+      @buffers.push_back(@kernel.map_anonymous(@task, 1))
+    }
     :access => @kernel.write(@task, @heap, @kernel.read(@task, @code, 1))
     :sync => {
       @kernel.write(@task, @code, "c")
@@ -97,7 +142,8 @@ fn Rig.run(edit self, job: Job) {
     :migrate => _ = @kernel.inject_weakness(@frame_at(@heap))
     :lose => {
       _ = @kernel.inject_failure(@frame_at(@heap))
-      for signal in @kernel.take_signals(@task) { @kernel.restore(@task, signal.address, "h") }
+      _ = @kernel.take_signals(@task)
+      @kernel.restore(@task, @heap, "h")
     }
     :trip => {
       _ = @kernel.read(@task, @code, 1)
