@@ -5,6 +5,7 @@
 
 pub module
 
+import sorted { SortedMap }
 import ./core/chains { Chains, Link }
 import ./core/frames { Frames }
 import ./core/pages { Pages }
