@@ -75,6 +75,8 @@ pub fn Ram.destroy(edit self, frame: Frame) {
   @health[Int(frame)] = :broken
 }
 
+pub spec fn Ram.is_sound(self, frame: Frame) -> Bool { @health.get(Int(frame)) is some(:sound) }
+
 // This is none for each byte of a broken frame.
 pub spec fn Ram.byte(self, frame: Frame, offset: Int) -> u8? {
   if @health.get(Int(frame)) is some(:broken) { none } else { @cells.byte(Int(frame), offset) }

@@ -3,6 +3,11 @@ part of hwpoison
 
 // Takes a frame for the kernel's own use. It can't be moved, and losing it halts the machine.
 pub fn Kernel.allocate_kernel_frame(edit self) -> Frame fails Error {
+  claim if succeeds { not @is_retired(result) and @ram.is_sound(result) }
+  claim if succeeds and (old self).is_valid() {
+    @owner(result) is :kernel and (old self).owner(result) is not :kernel
+  }
+
   @check_up()
   @allocate(:kernel) else fail Error.out_of_memory
 }

@@ -48,6 +48,11 @@ pub fn Kernel.sync(edit self, file: FileId) fails Error {
     every index: Int { @is_saved(FilePage { file, index }) }
   }
 
+  // It never reports success for a file that lost a page in memory.
+  claim if succeeds and (old self).is_valid() {
+    every index: Int { @has_synced(old self, FilePage { file, index }) }
+  }
+
   @check_file(file)
   var first_loss: IncidentId? = none
   for index in 0..@files[Int(file)].blocks.size {
@@ -55,6 +60,17 @@ pub fn Kernel.sync(edit self, file: FileId) fails Error {
     invariant if (old self).is_valid() {
       every it: Int {
         index <= it < (old @files)[Int(file)].blocks.size or @is_saved(FilePage { file, index: it })
+      }
+    }
+
+    invariant if (old self).is_valid() and first_loss is none {
+      every it: Int {
+        at = FilePage { file, index: it }
+        if 0 <= it < index {
+          @has_synced(old self, at)
+        } else {
+          @block_of(at) == (old self).block_of(at)
+        }
       }
     }
 
