@@ -71,6 +71,26 @@ pub type Kernel {
     if (old self).is_valid() { @spares_the_whole(old self) }
   }
 
+  // A task that catches its signal is never ended, and one that waits for a touch is ended only by
+  // its own. The methods that are left out end a task on request, or make a touch and say whose.
+  claim every method except [
+    task,
+    block,
+    exit,
+    end,
+    inflict,
+    read,
+    read_into,
+    write,
+    read_piece,
+    write_piece,
+    frame_to_read,
+    frame_to_write,
+    signal_touch,
+  ] { @heeds_policies(old self, toucher: none) }
+
+  claim every method except [task, block, set_policy] { @keeps_policies(old self, but: none) }
+
   // The kernel is never given a destroyed frame, which would halt it later.
   claim every method except [task, block, inject_failure, inject_silent_failure] {
     if (old self).has_its_own_pages() { @has_its_own_pages() }

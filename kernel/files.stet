@@ -170,6 +170,10 @@ fn Kernel.write_back(edit self, page: FilePage, frame: Frame) {
     @is_valid() and @keeps_data(old self) and @is_backed(page)
   }
 
+  claim every other: FilePage {
+    other == page or @block_of(other) == (old self).block_of(other)
+  }
+
   @files[Int(page.file)].disk.write(page.index, 0, @ram.page(frame))
   @set_clean(page, frame)
 }

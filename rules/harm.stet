@@ -31,6 +31,21 @@ spec fn Kernel.spares_all(self, before: Kernel) -> Bool {
   @is_halted == before.is_halted and nobody_ended(before.tasks, @tasks)
 }
 
+// Whether each task that has stopped, short of a halt, had a policy that allows it.
+spec fn Kernel.heeds_policies(self, before: Kernel, toucher: TaskId?) -> Bool {
+  @is_halted
+    or (not before.is_halted and every at, task in before.tasks {
+      if task.status is :running and not @is_running(TaskId(at)) {
+        not task.policy.catches_signal
+          and (task.policy.timing is :immediate or TaskId(at) == toucher)
+      }
+    })
+}
+
+spec fn Kernel.keeps_policies(self, before: Kernel, but: TaskId?) -> Bool {
+  every at, task in before.tasks { TaskId(at) == but or @policy_of(TaskId(at)) == task.policy }
+}
+
 // A page that has a sound copy on disk never counts as lost, whatever has become of its frame.
 spec fn Kernel.has_lost(self, user: User) -> Bool {
   @region_of(user) is not none and @task_byte(user, 0) is none
