@@ -6,7 +6,6 @@ import hwpoison { Error, FileId, FilePage, Frame, Harm, Incident, Kernel, Policy
 import hwpoison { Contents, Discovery, IncidentId, Signal, Status, TaskId }
 import random
 
-const frame_count = 14
 const file_page_count = 4
 const file_contents: List<Text> = ["a0b1c2d3", "e4f5g6h7"]
 
@@ -28,6 +27,7 @@ type User { task: Int, address: Int }
 
 type World {
   kernel: Kernel,
+  frame_count: Size,
   files: List<FileId>,
   rng: random.Rng,
   blocks: List<Block>,
@@ -44,7 +44,7 @@ type World {
   cache: Map<Frame, Block> = Map(),
 }
 
-fn run(seed: Int) -> List<Incident> {
+fn run(seed: Int, frame_count: Size) -> List<Incident> {
   var kernel = Kernel.new(frame_count, page_size: 2)
   var files = List<FileId>(), blocks = List<Block>()
   for contents in file_contents {
@@ -56,7 +56,7 @@ fn run(seed: Int) -> List<Incident> {
     }
   }
 
-  var world = World { kernel, files, rng: random.new(seed), blocks }
+  var world = World { kernel, frame_count, files, rng: random.new(seed), blocks }
   for _ in 0..250 {
     world.step()
     world.check()
@@ -71,7 +71,7 @@ fn run(seed: Int) -> List<Incident> {
 fn World.step(edit self) {
   running = @running()
   task = @rng.choice(running) else return @spawn()
-  frame = Frame(u32(@rng.below(frame_count)))
+  frame = Frame(u32(@rng.below(@frame_count)))
   match @rng.below(100) {
     0..=1 => @spawn()
     2..=6 => if running.size < 6 { @fork(task) }
@@ -444,7 +444,7 @@ fn World.check_records(edit self) {
   @follow_new_incidents()
   for id, victims in @victims { expect @kernel.incidents[id].victims == victims }
   for number, task in @tasks { expect @kernel.status(TaskId(number)) == task.status }
-  expect @kernel.usable_frames() == frame_count - @retired.size
+  expect @kernel.usable_frames() == @frame_count - @retired.size
 }
 
 // Each frame is free, in use or retired, and only one of those.
@@ -464,16 +464,20 @@ fn World.check_frames(edit self) {
 
   in_use = Set.of(@users.keys() + @cache.keys() + @held)
   expect not in_use.has_any(@retired)
-  expect in_use.size + @kernel.free_frames() + @retired.size == frame_count
+  expect in_use.size + @kernel.free_frames() + @retired.size == @frame_count
 }
 
-test "the kernel agrees with the model" (seed: u32) { _ = run(seed) }
+test "the kernel agrees with the model" (seed: u32) { _ = run(seed, frame_count: 14) }
+
+test "it also does with almost no memory, or with plenty" (seed: u32) {
+  _ = run(seed, frame_count: each(1, 2, 3, 5, 40))
+}
 
 test "those runs reach every decision, discovery and kind of page" {
   set_time_limit(120s)
   var seen = Set<Text>()
   for seed in 0..400 {
-    for incident in run(seed) {
+    for incident in run(seed, frame_count: 14) {
       seen.add("decision {incident.decision.name}")
       seen.add("{incident.contents.name} {incident.damage.name}")
       seen.add(if incident.discovery is :touch(_) { "touch" } else { "{incident.discovery}" })
