@@ -44,8 +44,9 @@ demo/main.stet tells a longer story: `stet build demo/main.stet -o tmp/demo && t
 | The kernel's own data | `watch` | `halt` |
 | Nothing, as it's already retired | `ignore` | `ignore` |
 
-A dropped page is reloaded on its next touch. A watched frame stays in use until it's freed or can be
-moved. Every other damaged frame is retired as soon as its damage is found.
+A dropped page is reloaded on its next touch. A watched frame stays in use until it's freed, or until
+a scrub or another report finds room to move it. Every other damaged frame is retired as soon as its
+damage is found.
 
 When data is lost, each user's `Policy` says what happens to it:
 
@@ -55,6 +56,8 @@ When data is lost, each user's `Policy` says what happens to it:
 | `timing: :on_touch` | `deferred`, and `ended` if it touches the page (the default) | `deferred`, and `warned` if it touches the page |
 
 Every read or write of a lost page fails with `:data_lost`, until a task calls `restore` on it.
+If it was lost to a bad disk block while it wasn't in memory, the failure is `:disk_error`, and there's
+no signal.
 
 ## The calls
 
@@ -73,8 +76,10 @@ A `Kernel` is a plain value that uses no ports, so the same calls always give th
 fleet is a list of them. It takes host memory for its files, its page tables and the frames that it
 has used, plus about 40 bytes for every frame. Incidents and the statuses of ended tasks are kept for good.
 
-An incident on a page with one user takes about 0.1 µs, plus the time to copy the page, whether the
-machine has a thousand tasks or a million. test/scale.stet measures that.
+An incident on a page with one user takes 0.1 to 0.2 µs, plus the time to copy the page, whether the
+machine has a thousand tasks or a million. test/scale.stet measures that. If no frame is free, it also
+visits the users of the clean page that it evicts. A `sync` goes through all of its file's pages, and
+an `unmap` through its region or the task's page table, whichever is smaller.
 
 ## What's proved
 These hold after any sequence of calls on a new `Kernel`. rules/ defines the terms that the claims use.
@@ -82,12 +87,16 @@ These hold after any sequence of calls on a new `Kernel`. rules/ defines the ter
 **No task reads lost data.** A page is lost from the moment that its only sound copy is destroyed,
 whether or not the kernel has noticed.
 - A read that succeeds gives just the bytes that the task has at those addresses, and none of them
-  is lost. That holds across pages, and for memory that should read as zeros.
+  is lost. That holds across pages, and for memory that should read as zeros. In part it rests on a
+  check on every call, that the frame isn't destroyed. That the kernel recovers first, and so never
+  fails that check, is only tested.
 - A write that succeeds reads back. It changes no other byte, and reaches other tasks only through a
   shared mapping. One that fails has written at most a first part of its bytes. Neither writes to a
   lost page.
 - A destroyed frame loses just the pages that had their only copy in it, and a bad disk block loses
   at most its own page. Only `restore` gives a lost page bytes again.
+- A sync only succeeds if each of the file's pages then has a sound copy on disk, apart from those that
+  were already unreadable there.
 - A fork has its parent's bytes and its parent's losses. A new file has the contents that it was
   given, and a new region shows its file, or zeros.
 - Nothing else changes a byte of a file or of a running task's mapped memory. That includes reloading,
@@ -101,18 +110,22 @@ whether or not the kernel has noticed.
 - A read or a write of pages that all have their data ends nobody and doesn't fail with `:data_lost`,
   even if it finds their frames destroyed.
 - Short of a halt, `inject_failure` ends only tasks that have that frame in their page tables. Any
-  other call but `exit`, such as a sync or a scrub, ends only tasks that map a lost page.
+  other call but `exit`, such as a sync or a scrub, ends only tasks that map a lost page. `exit` ends
+  only the task that it names.
+- Short of a halt or its own `exit`, a task that catches the signal is never ended, and one whose policy
+  is `:on_touch` is ended only by a read or a write of its own.
 
 **A retired page stays out of use.**
-- The allocator never hands out a retired or damaged frame, and no call brings a retired frame back.
+- Neither the allocator nor `allocate_kernel_frame` hands out a retired or damaged frame, and no call
+  brings a retired frame back.
 - No page table or file leads to a frame that's free or retired.
 - `usable_frames` is always the number of frames that aren't retired, so each is subtracted just once.
 - Recovering from a destroyed frame retires it.
 
 **The rest.**
 - A frame's reverse links are exactly the page table entries that point at it.
-- The machine halts only when the kernel's own memory is destroyed. After that, every call that could
-  change it fails with `:halted` and changes nothing.
+- The machine halts only when a failure has been injected into the kernel's own memory. After that,
+  every call that could change it fails with `:halted` and changes nothing.
 - A task that's killed or halted is among the victims of the incident that its status names.
 - The policy never chooses to copy a destroyed page, and reloads or drops only a clean one.
 
@@ -127,14 +140,17 @@ Each of these would be a panic, as would an index that's out of range.
 - Only a clean page is evicted.
 
 ## What's only tested
-Random workloads and faults, on two files, are run against a plain model that finds a page's users by
-scanning every task (tests/model.tests). That and the examples in tests/ test that:
-- No call panics, and an access to good data succeeds unless no frame is free and none can be evicted.
+Random workloads and faults, on two files and 1 to 40 frames, are run against a plain model that finds
+a page's users by scanning every task (tests/model.tests). That and the rest of tests/ test that:
+- No call panics, even with a bad argument.
+- An access to good data succeeds unless no frame is free and none can be evicted.
 - A page is only dropped, or left weakening in place, if there's no room or it's the kernel's own.
 - Each user of a lost page is ended, warned or deferred as its policy says, and gets just its own
   signals. A failed access or sync names the right incident.
 - Every incident has a record, with the right page, finder, count of mappings and victims.
 - A read or a write that fails partway has done all of the pages before that one.
-- The oldest clean page is evicted first, and no frame leaks.
+- The oldest clean page is evicted first, no frame leaks, and only damaged frames are retired.
 
-That recovery doesn't scan other tasks is only tested by running it among a million of them.
+That recovery doesn't scan other tasks is only tested, by timing it. test/costs.stet checks that it and
+the other common calls are no more than about 20 times slower among 200,000 other tasks, pages, regions,
+files or incidents, whether those are still there or have gone.

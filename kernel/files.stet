@@ -41,8 +41,9 @@ pub fn Kernel.map_file(edit self, task: TaskId, file: FileId, sharing: Sharing) 
   @add_region(task, @files[Int(file)].blocks.size, :file(file, sharing))
 }
 
-// Writes a file's changes to disk, which makes its pages clean again. If any of its pages is lost,
-// it writes the others and then fails, each time that it's called.
+// Writes a file's changes to disk, which makes its pages clean again. If any of its pages was lost
+// in memory, it writes the others and then fails, each time that it's called. It doesn't report a
+// page that's only unreadable on disk.
 pub fn Kernel.sync(edit self, file: FileId) fails Error {
   claim if (old self).is_valid() and not old @is_halted {
     every index: Int { @is_saved(FilePage { file, index }) }

@@ -6,7 +6,7 @@ pub type TaskId = distinct Int
 
 pub type Status = running | exited | killed(IncidentId) | halted(IncidentId)
 
-// Tells a task that the page at this address is lost, before the task has touched it.
+// Tells a task that the page at this address is lost, as soon as the kernel knows.
 pub data Signal { incident: IncidentId, address: Int }
 
 // A task has an entry in `pages` only for a page that it has touched.
@@ -78,7 +78,8 @@ pub fn Kernel.set_policy(edit self, task: TaskId, policy: Policy) fails Error {
 }
 
 // Returns the immediate signals that a task has caught since the last call, oldest first. A signal
-// on a touch isn't among them, since it arrives as the access's `data_lost` failure.
+// on a touch isn't among them, since it arrives as the access's `data_lost` failure. But a task
+// that asked for immediate signals gets one even if its own touch is what found the damage.
 pub fn Kernel.take_signals(edit self, task: TaskId) -> List<Signal> fails Error {
   @check_running(task)
   replace(edit @task(task).signals, [])
