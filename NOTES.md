@@ -1,25 +1,13 @@
 # Notes
 
 ## Open questions about the spec
-- **What is a "warning"?** Taken as a signal that a task catches and outlives. A task that doesn't
-  catch it is ended.
-- **Who chooses between an immediate signal and one on first touch?** Each task does, by its policy.
-  The default is on first touch, so a task that never needs the page again lives.
-- **When does the machine halt?** Only when the kernel's own memory is destroyed.
-- **When is a page "weakening"?** When the caller says so. The package counts no corrected errors.
-- **May recovery evict someone else's page?** If no frame is free, moving or reloading a page evicts the
-  oldest clean one. That visits its users, who may be every task (10 ms for a million). They aren't in
-  the record, but if no other frame can be had, their next read of it fails with `:out_of_memory`. The
-  alternative is to `drop` or `watch` whenever no frame is free, which leaves more data in weak frames.
-- **Should a weakening clean page be dropped if there's no room?** It is, so reading it fails with
-  `:out_of_memory` until a frame can be had. The alternative is to `watch` it, so that it stays readable.
-- **Can one loss bring both kinds of signal?** A task that catches immediate signals, and finds silent
-  damage by its own touch, gets `:data_lost` and a queued signal too. The alternative is to queue none
-  for that address, but only the signal says which address to restore.
-- **Should `sync` report a page that's unreadable on disk?** It succeeds, since no unsaved change was
-  lost. The alternative is to fail with `:disk_error` until the page is restored.
-- **Should `restore` look for silent damage?** It doesn't, and fails with `:not_lost` until something
-  else has found it. The alternative is to treat it as a touch, which may end the page's users.
+- **Does the kernel go on making room that nobody needs any more?** If a write-back ends the task that
+  wanted the frame, or every user of the task's own page that was being moved, it stops there. The
+  alternative is to go on until a frame is free, which saves and evicts a page for nothing. A reload
+  that the task's touch had begun is still finished, since other tasks may use that page.
+- **May reloading a clean page bring another page's loss to light?** It may, by a write-back, and that
+  can end the other page's users. They're taken to pay for that page, whose data was already gone, so
+  rule 2 stands. The alternative is to `drop` a clean page rather than write back for it.
 
 ## Rules that must always hold
 1. No task ever reads lost data as though it were good, whether from the damaged page, from a copy
@@ -27,20 +15,47 @@
 2. A clean page with a sound backing copy costs no task its life.
 3. A retired page is never handed out again.
 4. A retired page is subtracted from usable memory exactly once.
-5. Copying a weakening page away changes no byte and harms no task.
+5. Copying a weakening page away changes no byte and harms no task. Neither that nor an access to good
+   data ends anyone, except by a write-back that finds its frame destroyed, which is its own incident.
 6. Every incident has a record, which names all the tasks that suffered and no others.
 7. Short of a halt, recovery scans no tasks. It follows the reverse links of the damaged page, and of
-   any clean page that it evicts to make room.
+   any page that it evicts or writes back to make room.
+8. With a limit of n, a running machine never has more than n unsaved pages after any call, even one
+   that fails.
+9. Writing back changes no byte that a task can read, and never puts a destroyed frame's bytes on disk.
+10. No call fails for lack of memory while some file's page could be saved or evicted to make room.
+11. Neither a write-back nor a count of them or of unsaved pages takes longer as the machine gets more
+    pages, files or tasks.
 
 ## Other rules
+- A warning is a signal that a task catches and outlives. A task that doesn't catch it is ended.
+- Each task chooses, by its policy, between an immediate signal and one on first touch, the default.
+- The machine halts only when the kernel's own memory is destroyed.
+- A page is weakening when the caller says so. The package counts no corrected errors.
+- Recovery makes room as an access does, so it may evict someone else's page. That visits the page's
+  users, who aren't in the record, and whose next read of it may fail with `:out_of_memory`.
+- A weakening clean page is dropped if there's no room, so reading it fails with `:out_of_memory` until
+  a frame can be had. An unsaved one is saved first.
+- A task that catches immediate signals, and finds silent damage by its own touch, gets both
+  `:data_lost` and a queued signal.
+- `sync` succeeds in spite of a page that's unreadable on disk.
+- `restore` doesn't look for silent damage in its page, and fails with `:not_lost` until something else
+  has found it.
 - A page's users are the tasks that have it in their page tables. A task that maps a file's page but
   hasn't touched it, or hasn't since it was evicted, hears of its loss on a touch, whatever its policy.
 - A halt is the one case that visits every task: its record lists every running task. After it, every call
   that would change the kernel fails with `:halted`.
 - An error destroys a whole frame, and not just one cache line of it.
-- Running out of memory fails the access and ends no task. Only clean pages are evicted, oldest
-  first, so changed pages fill memory until they're synced. A page's age counts from when it was last
-  read in, synced or moved.
+- Running out of memory fails the access and ends no task.
+- A clean page's age counts from when it was last read in, saved or moved. An unsaved page's counts from
+  when it became unsaved, whatever writes, moves or disk failures follow.
+- A limit below 0 fails with `:bad_size`, and the old limit stays.
+- A write or a restore whose task is ended in meeting the limit fails with `:data_lost`, even if it had
+  written all of its bytes.
+- If making room ends every user of the task's own page that was being moved, its record says `retire`,
+  with `anonymous` contents and no mappings or victims. The write-back's record names those tasks.
+- If making room for a task's copy of a page ends the forks that shared it, and finds no frame, the task
+  writes the page where it is.
 - An access outside a region fails and ends no task.
 - A task's addresses aren't used again after an unmap. Once it has mapped about 2^63 bytes in all,
   mapping more fails with `:bad_size`.
@@ -52,7 +67,7 @@
 - A new policy applies to later losses and touches. It sends no signal for a page that's already lost.
 - Damage that's found as a frame is freed or evicted is recorded as being in an `unused` frame, with no
   victims. That includes the kernel's own frames, so freeing a destroyed one doesn't halt the machine.
-- A restored page of a file counts as changed until it's synced.
+- A restored page of a file counts as changed until it's saved.
 - If several of a file's pages are lost, `sync` reports the one that comes first in the file.
 - A fork gets none of the signals that are queued for its parent.
 - A bad disk block isn't a memory incident, and gets no record of its own.
