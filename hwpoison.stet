@@ -13,7 +13,7 @@ import ./core/policy
 import ./core/ram { Ram }
 
 part kernel/access, kernel/allocation, kernel/files, kernel/incidents, kernel/recovery
-part kernel/regions, kernel/tasks
+part kernel/regions, kernel/saving, kernel/tasks
 
 // The terms that the claims use, and the lemmas behind their proofs. None of these is compiled.
 part rules/changes, rules/consistency, rules/data, rules/harm, proofs/access, proofs/recovery
@@ -34,6 +34,9 @@ pub type Kernel {
   owners: List<Owner>,  // For each frame, what it's used for.
   users: Chains<User>,  // For each frame, the reverse links to the page tables that point at it.
   evictable: Chains<FilePage>,  // A single chain, of the clean pages, oldest first.
+  unsaved: Chains<FilePage>,  // The same, of the pages that are only in memory.
+  unsaved_count: Size = 0,
+  saved_count: Int = 0,
   tasks: List<Task> = [],
   files: List<File> = [],
   pub readonly incidents: List<Incident> = [],
@@ -166,6 +169,7 @@ pub fn Kernel.new(frame_count: FrameCount, page_size: PageSize = 4096) -> Kernel
     owners: List.filled(frame_count, Owner.nobody),
     users: Chains<User>.new(frame_count, User { task: 0, page: 0 }),
     evictable: Chains<FilePage>.new(1, FilePage { file: 0, index: 0 }),
+    unsaved: Chains<FilePage>.new(1, FilePage { file: 0, index: 0 }),
   }
 }
 

@@ -90,8 +90,8 @@ fn Kernel.contents_of(self, frame: Frame) -> Contents {
     :kernel => :kernel
     :file(page) => match @block(page) {
       :clean(_, _) => :clean_file
-      :dirty(_) => :dirty_file
-      :unbacked(_) => :unbacked_file
+      :dirty(_, _) => :dirty_file
+      :unbacked(_, _) => :unbacked_file
       :on_disk | :unreadable | :lost(_) => panic("a file only owns the frames that cache it")
     }
   }
@@ -223,10 +223,10 @@ fn Kernel.move_page(edit self, frame: Frame, spare: Frame, contents: Contents) -
   }
 
   if owner is :file(page) {
-    match contents {
-      :clean_file => @set_clean(page, spare)
-      :unbacked_file => @set_block(page, :unbacked(spare))
-      else => @set_block(page, :dirty(spare))
+    if contents is :clean_file {
+      @set_clean(page, spare)
+    } else {
+      @set_unsaved(page, spare, is_changed: contents is :dirty_file)
     }
   }
 

@@ -1,4 +1,5 @@
 import hwpoison { FilePage, Kernel, Sharing }
+import ./helpers { counts }
 
 test "a write to a shared mapping reaches other tasks, and one to a private mapping doesn't" {
   var kernel = Kernel.new(4, page_size: 4)
@@ -51,4 +52,26 @@ test "an empty or unknown file can't be mapped" {
   empty = kernel.create_file("")
   expect kernel.map_file(task, empty, :shared) fails :bad_size
   expect kernel.map_file(task, empty + each(-1, 1), :shared) fails :no_such_file
+}
+
+test "a file's page counts as unsaved, once, while it's only in memory" {
+  var kernel = Kernel.new(8, page_size: 1)
+  file = kernel.create_file("abcd")
+  task = kernel.spawn()
+  address = kernel.map_file(task, file, :shared)
+  kernel.write(task, kernel.map_file(task, file, :private), "own")
+  _ = kernel.read(task, address, 3)
+  expect counts(kernel) == (0, 0)
+
+  kernel.write(task, address, "x")
+  kernel.write(task, address, "yz")
+  expect counts(kernel) == (2, 0)
+
+  // The first two are unsaved already, and the last isn't in memory.
+  for index in 0..4 { kernel.inject_disk_failure(FilePage { file, index }) }
+  expect counts(kernel) == (3, 0)
+
+  kernel.sync(file)
+  kernel.sync(file)
+  expect counts(kernel) == (0, 3)
 }

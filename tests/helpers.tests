@@ -15,3 +15,6 @@ pub fn task_with_data(edit kernel: Kernel, policy: Policy = Policy {}) -> (TaskI
   kernel.write(task, heap, "data")
   (task, heap)
 }
+
+// Returns how many pages are unsaved, and how many have been written to disk.
+pub fn counts(kernel: Kernel) -> (Int, Int) { (kernel.unsaved_pages(), kernel.disk_writes()) }

@@ -5,6 +5,7 @@
 import hwpoison { Error, FileId, FilePage, Frame, Harm, Incident, Kernel, Policy, Sharing }
 import hwpoison { Contents, Discovery, IncidentId, Signal, Status, TaskId }
 import random
+import ./helpers { counts }
 
 const file_page_count = 4
 const file_contents: List<Text> = ["a0b1c2d3", "e4f5g6h7"]
@@ -31,6 +32,8 @@ type World {
   files: List<FileId>,
   rng: random.Rng,
   blocks: List<Block>,
+  unsaved: List<Int> = [],  // Positions in `blocks`, oldest first.
+  disk_writes: Int = 0,
   tasks: List<Task> = [],
   held: List<Frame> = [],
   damaged: Set<Frame> = Set(),
@@ -172,6 +175,7 @@ fn World.store(edit self, task: Int, at: Int, bytes: [u8; 2]) {
   if page.is_shared {
     edit block = @blocks[page.index]
     block = Block { page: block.page, data: :good(bytes), is_backed: false, is_changed: true }
+    _ = @unsaved.push_unique(page.index)
   } else {
     @tasks[task].pages[at].own = Data.good(bytes)
   }
@@ -270,12 +274,16 @@ fn World.sync(edit self, file: FileId) {
 
   first_loss = @blocks.first_where(block => block.page.file == file and block.data is :destroyed(_))
   expect reported == first_loss?.data
-  for edit block in @blocks {
-    if block.page.file == file and block.data is :good(_) {
-      block.is_backed = true
-      block.is_changed = false
-    }
+  for index in copy @unsaved {
+    if @blocks[index].page.file == file and @blocks[index].data is :good(_) { @save(index) }
   }
+}
+
+fn World.save(edit self, index: Int) {
+  @blocks[index].is_backed = true
+  @blocks[index].is_changed = false
+  @unsaved.retain(it => it != index)
+  @disk_writes += 1
 }
 
 fn World.take_signals(edit self, task: Int) {
@@ -291,7 +299,10 @@ fn World.spoil_disk(edit self, index: Int) {
   if @blocks[index].is_backed {
     match @cached(index) {
       none => @blocks[index].data = :unreadable
-      some(frame) => if @destroyed.has(frame) { @blocks[index].data = :destroyed(frame) }
+      some(frame) => {
+        if @destroyed.has(frame) { @blocks[index].data = :destroyed(frame) }
+        @unsaved.push(index)
+      }
     }
   }
 
@@ -391,6 +402,7 @@ fn World.follow_new_incidents(edit self) {
 
     if incident.decision is :signal {
       expect @is_loss(frame)
+      @unsaved = @unsaved.filter(index => @blocks[index].data != :destroyed(frame))
       for user in @running_users(frame) {
         @victims[id][TaskId(user.task)] = :deferred
         if @tasks[user.task].policy.timing is :immediate {
@@ -445,6 +457,7 @@ fn World.check_records(edit self) {
   for id, victims in @victims { expect @kernel.incidents[id].victims == victims }
   for number, task in @tasks { expect @kernel.status(TaskId(number)) == task.status }
   expect @kernel.usable_frames() == @frame_count - @retired.size
+  expect counts(@kernel) == (@unsaved.size, @disk_writes)
 }
 
 // Each frame is free, in use or retired, and only one of those.
