@@ -36,6 +36,7 @@ pub type Kernel {
   evictable: Chains<FilePage>,  // A single chain, of the clean pages, oldest first.
   unsaved: Chains<FilePage>,  // The same, of the pages that are only in memory.
   unsaved_count: Size = 0,
+  unsaved_limit: Int? = none,
   saved_count: Int = 0,
   tasks: List<Task> = [],
   files: List<File> = [],
@@ -126,7 +127,8 @@ type Owner = nobody | kernel | anonymous | file(FilePage)
 type User { task: TaskId, page: Int }
 
 pub type Error =
-  | data_lost(IncidentId)  // The task touched a lost page, and has been warned or ended.
+  // The task touched a lost page, or was ended for one that its call found.
+  | data_lost(IncidentId)
   | disk_error  // The page isn't in memory, and its copy on disk is bad. No signal is sent.
   | out_of_memory
   | halted

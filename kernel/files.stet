@@ -77,10 +77,7 @@ pub fn Kernel.sync(edit self, file: FileId) fails Error {
     }
 
     page = FilePage { file, index }
-    if @block(page) is :dirty(frame, _) | :unbacked(frame, _) {
-      if @ram.is_broken(frame) { _ = @recover(frame, :sync) } else { @save(page, frame) }
-    }
-
+    if @block(page) is :dirty(_, _) | :unbacked(_, _) { @write_back(page, :sync) }
     if first_loss is none and @block(page) is :lost(id) { first_loss = id }
   }
 
@@ -99,6 +96,8 @@ pub fn Kernel.inject_disk_failure(edit self, page: FilePage) fails Error {
     :clean(frame, _) => @set_unsaved(page, frame, is_changed: false)
     :dirty(_, _) | :unbacked(_, _) | :unreadable | :lost(_) => {}
   }
+
+  @meet_limit()
 }
 
 // Returns the frame that caches a file's page, if one does.

@@ -18,7 +18,7 @@ fn make_any_call(edit kernel: Kernel, edit rng: random.Rng) fails Error {
   address = any_number(edit rng, 8 * page_size)
   bytes = rng.bytes(rng.below(2 * page_size + 2))
   policy = [Policy {}, dies_at_once, warned_at_once, warned_on_touch][rng.below(4)]
-  match rng.below(40) {
+  match rng.below(41) {
     0..=1 => _ = kernel.spawn(policy)
     2 => _ = kernel.fork(task)
     3 => if rng.chance(0.2) { kernel.exit(task) } else { kernel.set_policy(task, policy) }
@@ -37,6 +37,7 @@ fn make_any_call(edit kernel: Kernel, edit rng: random.Rng) fails Error {
     21 => kernel.scrub()
     22..=25 => kernel.restore(task, address, bytes.first_items(page_size))
     26..=31 => _ = kernel.read(task, address, bytes.size)
+    32 => kernel.set_unsaved_limit(if rng.chance(0.3) { none } else { any_number(edit rng, 3) })
     else => kernel.write(task, address, bytes)
   }
 

@@ -23,6 +23,7 @@ test "after a halt, every call that would change the kernel is refused" {
   expect kernel.restore(task, heap, each("anew", "too long")) fails :halted
   expect kernel.create_file("more") fails :halted
   expect kernel.sync(file) fails :halted
+  expect kernel.set_unsaved_limit(each<Int?>(none, 0, -1)) fails :halted
   expect kernel.allocate_kernel_frame() fails :halted
   expect kernel.free_kernel_frame(held) fails :halted
   expect kernel.inject_failure(3) fails :halted

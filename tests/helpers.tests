@@ -1,4 +1,4 @@
-import hwpoison { Frame, Kernel, Policy, TaskId }
+import hwpoison { FileId, FilePage, Frame, Kernel, Policy, TaskId }
 
 pub const dies_at_once = Policy { timing: :immediate }
 pub const warned_at_once = Policy { timing: :immediate, catches_signal: true }
@@ -18,3 +18,20 @@ pub fn task_with_data(edit kernel: Kernel, policy: Policy = Policy {}) -> (TaskI
 
 // Returns how many pages are unsaved, and how many have been written to disk.
 pub fn counts(kernel: Kernel) -> (Int, Int) { (kernel.unsaved_pages(), kernel.disk_writes()) }
+
+// Returns a new task, and the address at which it shares the file.
+pub fn task_with_file(
+  edit kernel: Kernel,
+  file: FileId,
+  policy: Policy = Policy {},
+) -> (TaskId, Int) {
+  task = kernel.spawn(policy)
+  (task, kernel.map_file(task, file, :shared))
+}
+
+// Returns which of a file's first pages are in memory.
+pub fn cached_pages(kernel: Kernel, file: FileId, page_count: Size) -> List<Int> {
+  List
+    .filled_by(page_count, index => index)
+    .filter(index => { kernel.cached_frame(FilePage { file, index }) is not none })
+}

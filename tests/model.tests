@@ -33,6 +33,7 @@ type World {
   rng: random.Rng,
   blocks: List<Block>,
   unsaved: List<Int> = [],  // Positions in `blocks`, oldest first.
+  limit: Int? = none,
   disk_writes: Int = 0,
   tasks: List<Task> = [],
   held: List<Frame> = [],
@@ -98,6 +99,10 @@ fn World.step(edit self) {
     }
     26 => @hold_or_free()
     27 => @take_signals(task)
+    28 => {
+      @limit = if @rng.chance(0.5) { none } else { @rng.below(4) }
+      @kernel.set_unsaved_limit(@limit)
+    }
     else => if not @tasks[task].pages.is_empty() {
       at = @rng.below(@tasks[task].pages.size)
       match @rng.below(10) {
@@ -190,22 +195,29 @@ fn World.read(edit self, task: Int, at: Int) -> Error? {
     return error
   }
 
-  expect @data(task, at) == :good(bytes)
+  expect @data(task, at) == :good(bytes) and @kernel.status(TaskId(task)) == :running
   none
 }
 
 // Writes one or both of a page's bytes.
 fn World.write(edit self, task: Int, at: Int, bytes: [u8]) -> Error? {
   @cause = :touch(TaskId(task))
-  @kernel.write(TaskId(task), @tasks[task].pages[at].address, bytes) catch error {
-    @check_refusal(task, at, error)
-    return error
+  var failure: Error? = none
+  @kernel.write(TaskId(task), @tasks[task].pages[at].address, bytes) catch error { failure = error }
+
+  if @data(task, at) is :good(before) {
+    if @has_stored(failure) { @store(task, at, [bytes[0], bytes.get(1) else before[1]]) }
+  } else {
+    expect failure is not none
   }
 
-  :good(before) = @data(task, at) else panic("a write went through to a lost page")
-  @store(task, at, [bytes[0], bytes.get(1) else before[1]])
-  none
+  if failure is some(error) { @check_refusal(task, at, error) }
+  expect failure is not none or @kernel.status(TaskId(task)) == :running
+  failure
 }
+
+// A page stays written even if its task is then ended in meeting the limit.
+fn World.has_stored(self, failure: Error?) -> Bool { failure is none | some(:data_lost(_)) }
 
 // A read of the rest of a region has to end just as reading it a page at a time does.
 fn World.read_across(edit self, task: Int, from: Int) {
@@ -255,13 +267,15 @@ fn World.restore(edit self, task: Int, at: Int) {
   }
 
   bytes = [u8(@rng.below(256)), u8(@rng.below(256))]
+  var failure: Error? = none
   @kernel.restore(TaskId(task), @tasks[task].pages[at].address, bytes) catch error {
-    if is_known_lost { @check_out_of_memory(error) } else { expect error == :not_lost }
-    return
+    failure = error
   }
 
-  expect is_known_lost
-  @store(task, at, bytes)
+  expect (failure == :not_lost) == not is_known_lost
+  if @has_stored(failure) { @store(task, at, bytes) }
+  if is_known_lost and failure is some(error) { @check_cut_short(task, error) }
+  expect failure is not none or @kernel.status(TaskId(task)) == :running
 }
 
 fn World.sync(edit self, file: FileId) {
@@ -302,6 +316,7 @@ fn World.spoil_disk(edit self, index: Int) {
       some(frame) => {
         if @destroyed.has(frame) { @blocks[index].data = :destroyed(frame) }
         @unsaved.push(index)
+        @cache[frame].is_backed = false
       }
     }
   }
@@ -353,7 +368,7 @@ fn World.is_loss(self, frame: Frame) -> Bool {
 
 fn World.check_refusal(edit self, task: Int, at: Int, error: Error) {
   match @data(task, at) {
-    :good(_) => @check_out_of_memory(error)
+    :good(_) => @check_cut_short(task, error)
     :unreadable => expect error == :disk_error
     :destroyed(frame) => {
       :data_lost(id) = error else panic("a lost page failed with: {error}")
@@ -361,6 +376,16 @@ fn World.check_refusal(edit self, task: Int, at: Int, error: Error) {
       @follow_new_incidents()
       @signal(task, Int(id))
     }
+  }
+}
+
+// A call that touches no lost page only fails for lack of room, or if a write-back ends its task.
+fn World.check_cut_short(edit self, task: Int, error: Error) {
+  @follow_new_incidents()
+  if @tasks[task].status is :killed(id) {
+    expect error == :data_lost(id) and @kernel.incidents[Int(id)].discovery == :write_back
+  } else {
+    @check_out_of_memory(error)
   }
 }
 
@@ -380,8 +405,32 @@ fn World.signal(edit self, task: Int, id: Int) {
   if not survives { @tasks[task].status = :killed(IncidentId(id)) }
 }
 
+// Each write-back takes the oldest unsaved page, and is only made to meet the limit.
+fn World.follow_write_backs(edit self) {
+  var found = Deque<Frame>()
+  for incident in @kernel.incidents[@victims.size..] {
+    if incident.discovery is :write_back {
+      found.push_back(incident.frame)
+    } else if incident.decision is :signal {
+      @unsaved = @unsaved.filter(index => @blocks[index].data != :destroyed(incident.frame))
+    }
+  }
+
+  while @limit is some(limit) and @unsaved.size > limit {
+    if @blocks[@unsaved[0]].data is :destroyed(frame) {
+      expect found.pop_front() == frame
+      _ = @unsaved.remove(0)
+    } else {
+      @save(@unsaved[0])
+    }
+  }
+
+  expect found.is_empty()
+}
+
 // Works out who should have suffered for each incident that the model hasn't seen yet.
 fn World.follow_new_incidents(edit self) {
+  @follow_write_backs()
   for incident in copy @kernel.incidents[@victims.size..] {
     id = @victims.size
     frame = incident.frame
@@ -402,7 +451,6 @@ fn World.follow_new_incidents(edit self) {
 
     if incident.decision is :signal {
       expect @is_loss(frame)
-      @unsaved = @unsaved.filter(index => @blocks[index].data != :destroyed(frame))
       for user in @running_users(frame) {
         @victims[id][TaskId(user.task)] = :deferred
         if @tasks[user.task].policy.timing is :immediate {
@@ -424,7 +472,8 @@ fn World.check_details(self, incident: Incident) {
   frame = incident.frame
   users = @running_users(frame)
   block = @cache.get(frame)
-  expect incident.discovery == @cause and incident.file_page == block?.page
+  expect incident.discovery == @cause or incident.discovery is :write_back
+  expect incident.file_page == block?.page
   expect incident.mappings == if incident.decision is :watch { 0 } else { users.size }
 
   contents: Contents = if block is some(it) {
@@ -497,5 +546,5 @@ test "those runs reach every decision, discovery and kind of page" {
     }
   }
 
-  expect seen.size == 8 + 7 * 2 + 6
+  expect seen.size == 8 + 7 * 2 + 7
 }
