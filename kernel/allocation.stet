@@ -9,7 +9,7 @@ pub fn Kernel.allocate_kernel_frame(edit self) -> Frame fails Error {
   }
 
   @check_up()
-  @allocate(:kernel) else fail Error.out_of_memory
+  @allocate(:kernel, task: none) else fail Error.out_of_memory
 }
 
 pub fn Kernel.free_kernel_frame(edit self, frame: Frame) fails Error {
@@ -18,9 +18,26 @@ pub fn Kernel.free_kernel_frame(edit self, frame: Frame) fails Error {
   @release(frame)
 }
 
+// Returns a frame for a task's access, or fails as that access should.
+fn Kernel.allocate_for(edit self, task: TaskId, owner: Owner) -> Frame {
+  if @allocate(owner, task) is some(frame) { return frame }
+  @check_survived(task)
+  fail Error.out_of_memory
+}
+
+// Returns a frame, writing pages back to make room if need be. A write-back may find a loss that
+// ends tasks, so this gives up if the task that's waiting for the frame is among them.
+fn Kernel.allocate(edit self, owner: Owner, task: TaskId?) -> Frame? {
+  loop {
+    if @take_frame(owner) is some(frame) { return frame }
+    @write_back(try @unsaved.first(0), :write_back)
+    if task is some(it) and @task(it).status is not :running { return none }
+  }
+}
+
 // Returns a sound frame, which still holds whatever its last owner left in it. On the way it may
 // evict clean pages and retire damaged frames, but it never harms a task.
-fn Kernel.allocate(edit self, owner: Owner) -> Frame? {
+fn Kernel.take_frame(edit self, owner: Owner) -> Frame? {
   claim if result is some(frame) {
     not (old self).is_retired(frame) and not @is_retired(frame) and @ram.health_of(frame) is :sound
   }

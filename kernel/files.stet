@@ -161,7 +161,7 @@ fn Kernel.set_unsaved(edit self, page: FilePage, frame: Frame, is_changed: Bool)
 }
 
 // Returns the frame that caches a page, after reading it from disk if need be.
-fn Kernel.cache(edit self, page: FilePage) -> Frame {
+fn Kernel.cache(edit self, task: TaskId, page: FilePage) -> Frame {
   claim if (old self).is_valid() {
     @is_valid()
       and @has_same_tasks(old self)
@@ -173,7 +173,7 @@ fn Kernel.cache(edit self, page: FilePage) -> Frame {
   }
 
   if @cached_frame(page) is some(frame) { return frame }
-  frame = @allocate(:file(page)) else fail Error.out_of_memory
+  frame = @allocate_for(task, :file(page))
   @read_disk(page, frame)
   @set_clean(page, frame)
   frame

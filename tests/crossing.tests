@@ -58,10 +58,19 @@ test "an access also fails at a later page that's unreadable or has no room" {
   var kernel = Kernel.new(1, page_size: 1)
   file = kernel.create_file("ab")
   task = kernel.spawn(dies_at_once)
-  address = kernel.map_file(task, file, each(Sharing.all))
+  sharing = each(Sharing.all)
+  address = kernel.map_file(task, file, sharing)
   kernel.write(task, address, "x")
   expected = each(Error.disk_error, Error.out_of_memory)
   if expected is :disk_error { kernel.inject_disk_failure(FilePage { file, index: 1 }) }
+
+  // A shared page can always be written back to make room.
+  if sharing is :shared and expected is :out_of_memory {
+    expect kernel.read(task, address, 2) == "xb"
+    kernel.write(task, address, "yz")
+    expect kernel.read(task, address, 2) == "yz"
+    return
+  }
 
   expect kernel.read(task, address, 2) fails error and error == expected
   expect kernel.write(task, address, "yz") fails refusal and refusal == expected

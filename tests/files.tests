@@ -26,15 +26,15 @@ test "the oldest clean page is evicted to make room, and comes back when it's to
   expect kernel.frame_of(task, address) is none and kernel.read(task, address, 3) == "abc"
 }
 
-test "a dirty page is kept until it's synced" {
+test "a dirty page is saved before it's evicted" {
   var kernel = Kernel.new(1, page_size: 1)
   file = kernel.create_file("ab")
   task = kernel.spawn()
   address = kernel.map_file(task, file, :shared)
   kernel.write(task, address, "x")
-  expect kernel.read(task, address + 1, 1) fails :out_of_memory
-  kernel.sync(file)
+  if each(true, false) { kernel.sync(file) }
   expect kernel.read(task, address + 1, 1) == "b" and kernel.read(task, address, 1) == "x"
+  expect counts(kernel) == (0, 1)
 }
 
 test "a private copy can take the frame of the page that it copies" {

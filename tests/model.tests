@@ -46,6 +46,7 @@ type World {
   // These are as they were before the current step.
   users: Map<Frame, List<User>> = Map(),
   cache: Map<Frame, Block> = Map(),
+  is_full: Bool = false,  // Whether it would take a write-back to get the step a sound frame.
 }
 
 fn run(seed: Int, frame_count: Size) -> List<Incident> {
@@ -101,6 +102,7 @@ fn World.step(edit self) {
     27 => @take_signals(task)
     28 => {
       @limit = if @rng.chance(0.5) { none } else { @rng.below(4) }
+      @is_full = false  // This needs no frame.
       @kernel.set_unsaved_limit(@limit)
     }
     else => if not @tasks[task].pages.is_empty() {
@@ -216,8 +218,10 @@ fn World.write(edit self, task: Int, at: Int, bytes: [u8]) -> Error? {
   failure
 }
 
-// A page stays written even if its task is then ended in meeting the limit.
-fn World.has_stored(self, failure: Error?) -> Bool { failure is none | some(:data_lost(_)) }
+// A page stays written if its task is ended in meeting the limit, but not in making room for it.
+fn World.has_stored(self, failure: Error?) -> Bool {
+  failure is none or (failure is some(:data_lost(_)) and not @is_full)
+}
 
 // A read of the rest of a region has to end just as reading it a page at a time does.
 fn World.read_across(edit self, task: Int, from: Int) {
@@ -322,6 +326,7 @@ fn World.spoil_disk(edit self, index: Int) {
   }
 
   @blocks[index].is_backed = false
+  @is_full = false  // This needs no frame.
   @kernel.inject_disk_failure(@blocks[index].page)
 }
 
@@ -390,8 +395,8 @@ fn World.check_cut_short(edit self, task: Int, error: Error) {
 }
 
 fn World.check_out_of_memory(self, error: Error) {
-  expect error == :out_of_memory
-  @check_no_room()
+  expect error == :out_of_memory and @kernel.free_frames() == 0
+  for index in 0..@blocks.size { expect @cached(index) is none }
 }
 
 fn World.check_no_room(self) {
@@ -405,7 +410,7 @@ fn World.signal(edit self, task: Int, id: Int) {
   if not survives { @tasks[task].status = :killed(IncidentId(id)) }
 }
 
-// Each write-back takes the oldest unsaved page, and is only made to meet the limit.
+// Each write-back takes the oldest unsaved page, and is only made for room or to meet the limit.
 fn World.follow_write_backs(edit self) {
   var found = Deque<Frame>()
   for incident in @kernel.incidents[@victims.size..] {
@@ -416,17 +421,25 @@ fn World.follow_write_backs(edit self) {
     }
   }
 
-  while @limit is some(limit) and @unsaved.size > limit {
-    if @blocks[@unsaved[0]].data is :destroyed(frame) {
+  while @disk_writes < @kernel.disk_writes() or not found.is_empty() {
+    index = @unsaved[0]
+    expect @is_full or @is_over_limit()
+    if @blocks[index].data is :destroyed(frame) {
       expect found.pop_front() == frame
-      _ = @unsaved.remove(0)
+      @unsaved.retain(it => it != index)
     } else {
-      @save(@unsaved[0])
+      @save(index)
+      expect (@cached(index) is none) == @is_full
+      is_weak =
+        @cache.any((frame, block) => block.page == @blocks[index].page and @damaged.has(frame))
+      if not is_weak { @is_full = false }
     }
   }
 
-  expect found.is_empty()
+  expect not @is_over_limit()
 }
+
+fn World.is_over_limit(self) -> Bool { @limit is some(limit) and @unsaved.size > limit }
 
 // Works out who should have suffered for each incident that the model hasn't seen yet.
 fn World.follow_new_incidents(edit self) {
@@ -527,6 +540,9 @@ fn World.check_frames(edit self) {
   in_use = Set.of(@users.keys() + @cache.keys() + @held)
   expect not in_use.has_any(@retired)
   expect in_use.size + @kernel.free_frames() + @retired.size == @frame_count
+  @is_full = not List.filled_by(@frame_count, number => Frame(u32(number))).any(frame => {
+    not @damaged.has(frame) and (not in_use.has(frame) or @cache.get(frame)?.is_backed == true)
+  })
 }
 
 test "the kernel agrees with the model" (seed: u32) { _ = run(seed, frame_count: 14) }
