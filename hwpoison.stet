@@ -38,6 +38,7 @@ pub type Kernel {
   unsaved_count: Size = 0,
   unsaved_limit: Int? = none,
   saved_count: Int = 0,
+  moving: Frame? = none,  // The damaged frame whose page recovery is making room for.
   tasks: List<Task> = [],
   files: List<File> = [],
   pub readonly incidents: List<Incident> = [],

@@ -39,6 +39,11 @@ pub fn Chains.first(self, chain: Int) -> T? {
   if @is_empty(chain) { none } else { @nodes[@heads[chain]].item }
 }
 
+pub fn Chains.second(self, chain: Int) -> T? {
+  head = @heads[chain]
+  if head == 0 or @is_alone(Link(head)) { none } else { @nodes[@nodes[head].next].item }
+}
+
 // Whether the item is the only one in its list.
 pub fn Chains.is_alone(self, link: Link) -> Bool {
   claim if @is_valid() and @chain_of(link) is some(chain) {

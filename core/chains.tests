@@ -15,7 +15,8 @@ test "each chain behaves like a list" (steps: List<Step>) {
       }
     }
 
-    for items in model {
+    for chain, items in model {
+      expect chains.second(chain) == items.get(1).map(it => it.0)
       expect items.all(((_, link)) => chains.is_alone(link) == (items.size == 1))
     }
   }

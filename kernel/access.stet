@@ -258,10 +258,11 @@ fn Kernel.touch(edit self, user: User, region: Region) -> View {
   }
 
   if not @ram.is_broken(frame) { return view }
-  id = @recover(frame, :touch(user.task))
+  _ = @recover(frame, :touch(user.task))
 
-  // A task that asked for an immediate signal may have been ended by it.
-  if @task(user.task).status is not :running { fail Error.data_lost(id) }
+  // A task that asked for an immediate signal may have been ended, for this page or for one that
+  // was to make room for it.
+  @check_survived(user.task)
   @view(user, region)
 }
 

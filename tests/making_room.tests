@@ -144,3 +144,20 @@ test "a server that never syncs can use a file that's larger than its memory" {
     expect kernel.unsaved_pages() <= (limit else 256)
   }
 }
+
+test "a read whose reload ends its task fails for the page that was lost, and not for the clean one" {
+  var kernel = Kernel.new(3, page_size: 1)
+  file = kernel.create_file("abc")
+  (task, address) = task_with_file(edit kernel, file, dies_at_once)
+  (other, _) = task_with_file(edit kernel, file, dies_at_once)
+  for reader in [task, other] { _ = kernel.read(reader, address, 1) }
+  kernel.write(task, address + 1, "xy")
+  for index in 0..2 {
+    kernel.inject_silent_failure(frame_at(kernel, task, address + index))
+  }
+
+  expect kernel.read(task, address, 1) fails :data_lost(1)
+  expect kernel.incidents[0].decision == :reload and kernel.incidents[0].victims.is_empty()
+  expect kernel.incidents[1].discovery == :write_back and kernel.status(task) == :killed(1)
+  expect kernel.frame_of(other, address) == 2 and kernel.read(other, address, 1) == "a"
+}

@@ -46,7 +46,7 @@ type World {
   // These are as they were before the current step.
   users: Map<Frame, List<User>> = Map(),
   cache: Map<Frame, Block> = Map(),
-  is_full: Bool = false,  // Whether it would take a write-back to get the step a sound frame.
+  room: List<Frame> = [],  // The frames that are free, or have a clean page.
 }
 
 fn run(seed: Int, frame_count: Size) -> List<Incident> {
@@ -102,7 +102,7 @@ fn World.step(edit self) {
     27 => @take_signals(task)
     28 => {
       @limit = if @rng.chance(0.5) { none } else { @rng.below(4) }
-      @is_full = false  // This needs no frame.
+      @cause = :write_back
       @kernel.set_unsaved_limit(@limit)
     }
     else => if not @tasks[task].pages.is_empty() {
@@ -220,7 +220,7 @@ fn World.write(edit self, task: Int, at: Int, bytes: [u8]) -> Error? {
 
 // A page stays written if its task is ended in meeting the limit, but not in making room for it.
 fn World.has_stored(self, failure: Error?) -> Bool {
-  failure is none or (failure is some(:data_lost(_)) and not @is_full)
+  failure is none or (failure is some(:data_lost(_)) and not @is_making_room())
 }
 
 // A read of the rest of a region has to end just as reading it a page at a time does.
@@ -326,7 +326,7 @@ fn World.spoil_disk(edit self, index: Int) {
   }
 
   @blocks[index].is_backed = false
-  @is_full = false  // This needs no frame.
+  @cause = :write_back
   @kernel.inject_disk_failure(@blocks[index].page)
 }
 
@@ -353,7 +353,7 @@ fn World.report_failure(edit self, frame: Frame) {
   is_news = not @retired.has(frame)
   incident = @kernel.inject_failure(frame)
   expect incident.frame == frame and @kernel.is_retired(frame)
-  if incident.decision is :drop { @check_no_room() }
+  if incident.decision is :drop { @check_no_room(frame) }
   expect (incident.decision is :halt) == @held.has(frame)
   expect (incident.decision is :signal) == (is_news and @is_loss(frame))
 }
@@ -362,7 +362,7 @@ fn World.report_weakness(edit self, frame: Frame) {
   @cause = :report
   @damaged.add(frame)
   incident = @kernel.inject_weakness(frame)
-  if incident.decision is :watch | :drop and not @held.has(frame) { @check_no_room() }
+  if incident.decision is :watch | :drop and not @held.has(frame) { @check_no_room(frame) }
 }
 
 fn World.is_loss(self, frame: Frame) -> Bool {
@@ -395,13 +395,13 @@ fn World.check_cut_short(edit self, task: Int, error: Error) {
 }
 
 fn World.check_out_of_memory(self, error: Error) {
-  expect error == :out_of_memory and @kernel.free_frames() == 0
-  for index in 0..@blocks.size { expect @cached(index) is none }
+  expect error == :out_of_memory
+  @check_no_room(moving: none)
 }
 
-fn World.check_no_room(self) {
+fn World.check_no_room(self, moving: Frame?) {
   expect @kernel.free_frames() == 0
-  for index, block in @blocks { expect not block.is_backed or @cached(index) is none }
+  for index in 0..@blocks.size { expect @cached(index) is none or @cached(index) == moving }
 }
 
 fn World.signal(edit self, task: Int, id: Int) {
@@ -412,31 +412,45 @@ fn World.signal(edit self, task: Int, id: Int) {
 
 // Each write-back takes the oldest unsaved page, and is only made for room or to meet the limit.
 fn World.follow_write_backs(edit self) {
-  var found = Deque<Frame>()
+  var found = Deque<Frame>(), moving = List<FilePage>()
   for incident in @kernel.incidents[@victims.size..] {
     if incident.discovery is :write_back {
       found.push_back(incident.frame)
     } else if incident.decision is :signal {
       @unsaved = @unsaved.filter(index => @blocks[index].data != :destroyed(incident.frame))
+    } else if incident.file_page is some(page) {
+      moving.push(page)
     }
   }
 
+  // One page is enough to make room, except in a scrub, which may move several.
+  var is_for_room = @is_making_room()
   while @disk_writes < @kernel.disk_writes() or not found.is_empty() {
-    index = @unsaved[0]
-    expect @is_full or @is_over_limit()
+    expect is_for_room or @is_over_limit()
+    index = @unsaved.first_where(it => not is_for_room or not moving.has(@blocks[it].page))
+      else panic("a page was written back to make room for itself")
     if @blocks[index].data is :destroyed(frame) {
       expect found.pop_front() == frame
       @unsaved.retain(it => it != index)
     } else {
       @save(index)
-      expect (@cached(index) is none) == @is_full
+      expect (@cached(index) is none) == is_for_room
       is_weak =
         @cache.any((frame, block) => block.page == @blocks[index].page and @damaged.has(frame))
-      if not is_weak { @is_full = false }
+      if not is_weak { is_for_room = @cause is some(:scrub) }
     }
   }
 
   expect not @is_over_limit()
+}
+
+// Whether the current step's write-backs are for room, and not to meet the limit.
+fn World.is_making_room(self) -> Bool {
+  match @cause {
+    some(:scrub) => true
+    some(:write_back) => false
+    else => @room.all(frame => @damaged.has(frame))
+  }
 }
 
 fn World.is_over_limit(self) -> Bool { @limit is some(limit) and @unsaved.size > limit }
@@ -487,7 +501,8 @@ fn World.check_details(self, incident: Incident) {
   block = @cache.get(frame)
   expect incident.discovery == @cause or incident.discovery is :write_back
   expect incident.file_page == block?.page
-  expect incident.mappings == if incident.decision is :watch { 0 } else { users.size }
+  staying = users.count(user => not @is_ended_for_room(user.task, incident))
+  expect incident.mappings == if incident.decision is :watch { 0 } else { staying }
 
   contents: Contents = if block is some(it) {
     if it.is_backed { :clean_file } else if it.is_changed { :dirty_file } else { :unbacked_file }
@@ -502,6 +517,17 @@ fn World.check_details(self, incident: Incident) {
   }
 
   expect incident.contents == contents
+  expect (incident.decision is :retire)
+    == (contents is :unused or (contents is :anonymous and staying == 0))
+}
+
+// Whether a task was ended by one of the write-backs that made room for an incident's page.
+fn World.is_ended_for_room(self, task: Int, incident: Incident) -> Bool {
+  if incident.decision is :signal | :halt or not @is_making_room() { return false }
+  :killed(id) = @kernel.status(TaskId(task)) else return false
+  @kernel.incidents[Int(incident.id) + 1..=Int(id)].all(it => {
+    it.discovery is :write_back | :allocation | :release
+  })
 }
 
 fn World.running_users(self, frame: Frame) -> List<User> {
@@ -540,8 +566,8 @@ fn World.check_frames(edit self) {
   in_use = Set.of(@users.keys() + @cache.keys() + @held)
   expect not in_use.has_any(@retired)
   expect in_use.size + @kernel.free_frames() + @retired.size == @frame_count
-  @is_full = not List.filled_by(@frame_count, number => Frame(u32(number))).any(frame => {
-    not @damaged.has(frame) and (not in_use.has(frame) or @cache.get(frame)?.is_backed == true)
+  @room = List.filled_by(@frame_count, number => Frame(u32(number))).filter(frame => {
+    not in_use.has(frame) or @cache.get(frame)?.is_backed == true
   })
 }
 

@@ -1,5 +1,5 @@
-import hwpoison { Contents, FilePage, Kernel }
-import ./helpers { dies_at_once, frame_at, task_with_data }
+import hwpoison { Contents, FilePage, Kernel, Policy }
+import ./helpers { cached_pages, counts, dies_at_once, frame_at, task_with_data, task_with_file }
 
 test "a weakening page is copied away, and its forks still share it" {
   var kernel = Kernel.new(3)
@@ -77,4 +77,51 @@ test "the kernel's own weakening frame doesn't halt it" {
   expect kernel.inject_weakness(frame).decision == :watch and not kernel.is_halted
   kernel.free_kernel_frame(frame)
   expect kernel.is_retired(frame)
+}
+
+test "a page is written back to make room for a task's own weakening page" {
+  var kernel = Kernel.new(2, page_size: 4)
+  (task, heap) = task_with_data(edit kernel, dies_at_once)
+  address = kernel.map_file(task, kernel.create_file("old"), :shared)
+  kernel.write(task, address, "new")
+
+  incident = kernel.inject_weakness(frame_at(kernel, task, heap))
+  expect incident.decision == :migrate and incident.victims.is_empty()
+  expect counts(kernel) == (0, 1) and kernel.usable_frames() == 1
+  expect kernel.read(task, heap, 4) == "data"
+  kernel.unmap(task, heap)
+  expect kernel.read(task, address, 3) == "new"
+}
+
+test "the oldest unsaved page isn't written back to make room for itself, and stays the oldest" {
+  var kernel = Kernel.new(3, page_size: 1)
+  file = kernel.create_file("...")
+  (task, address) = task_with_file(edit kernel, file)
+  kernel.write(task, address, "abc")
+  expect kernel.inject_weakness(frame_at(kernel, task, address)).decision == :migrate
+  expect cached_pages(kernel, file, 3) == [0, 2] and counts(kernel) == (2, 1)
+  expect kernel.read(task, address + 1, 1) == "b" and cached_pages(kernel, file, 3) == [1, 2]
+  expect kernel.read(task, address, 3) == "abc"
+}
+
+test "a page whose users are all ended in making room for it is retired, with one record" {
+  var kernel = Kernel.new(3, page_size: 4)
+  (task, heap) = task_with_data(edit kernel, dies_at_once)
+  address = kernel.map_file(task, kernel.create_file("twopages"), :shared)
+  kernel.write(task, address, "TWOPAGES")
+  child = kernel.fork(task)
+  survives = each(true, false)
+  kernel.set_policy(child, Policy { timing: :immediate, catches_signal: survives })
+  kernel.inject_silent_failure(frame_at(kernel, task, address))
+
+  incident = kernel.inject_weakness(0)
+  expect incident.id == 0 and incident.contents == :anonymous and incident.victims.is_empty()
+  expect kernel.incidents.size == 2 and kernel.incidents[1].discovery == :write_back
+  expect kernel.status(task) == :killed(1) and kernel.is_retired(0) and kernel.usable_frames() == 1
+  if survives {
+    expect incident.decision == :migrate and incident.mappings == 1 and counts(kernel) == (0, 1)
+    expect kernel.read(child, heap, 4) == "data"
+  } else {
+    expect incident.decision == :retire and incident.mappings == 0 and counts(kernel) == (1, 0)
+  }
 }
