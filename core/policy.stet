@@ -21,6 +21,7 @@ pub table Decision | retires_frame: Bool | meaning: Str {
   watch            | false               | "left in place, to be retired once it's freed"
   signal           | true                | "data lost"
   halt             | true                | "machine halted"
+  save             | true                | "saved to disk and dropped"
 }
 
 pub table decide(damage: Damage, contents: Contents) -> Decision {
@@ -34,8 +35,10 @@ pub table decide(damage: Damage, contents: Contents) -> Decision {
 }
 
 // Takes the place of a reload or a migration when there's no frame to move the page to.
-pub fn decide_without_room(contents: Contents) -> Decision {
-  if contents is :clean_file { :drop } else { :watch }
+pub table decide_without_room(contents: Contents) -> Decision {
+  :clean_file                   => :drop
+  :dirty_file or :unbacked_file => :save
+  else                          => :watch
 }
 
 // Whether the kernel can end up at this decision, with or without room.
@@ -56,12 +59,17 @@ pub proof fn decisions_do_no_needless_harm(damage: Damage, contents: Contents, d
 
   // A destroyed page is never copied or left in service.
   claim if damage is :destroyed and contents is not :retired {
-    decision.retires_frame and decision is not :migrate
+    decision.retires_frame and decision is not :migrate | :save
   }
 
   // The disk is only trusted when its copy is sound, and no data is thrown away unannounced.
   claim if decision is :reload | :drop { contents is :clean_file }
   claim if decision is :retire | :ignore { contents is :unused | :retired }
+
+  // Only a file's page goes to disk, and only one that has nowhere else to go stays in a weak
+  // frame.
+  claim if decision is :save { contents is :dirty_file | :unbacked_file }
+  claim if decision is :watch { contents is :anonymous | :kernel }
 
   claim (decision is :halt) == (damage is :destroyed and contents is :kernel)
 }

@@ -126,7 +126,7 @@ fn Kernel.recover(edit self, frame: Frame, discovery: Discovery) -> IncidentId {
 
   match decision {
     :ignore | :retire | :watch => {}
-    :reload | :migrate | :drop => decision = @relocate(frame, id)
+    :reload | :migrate | :drop | :save => decision = @relocate(frame, id)
     :signal => @lose(frame, id)
     :halt => @halt(id)
   }
@@ -192,7 +192,12 @@ fn Kernel.relocate(edit self, frame: Frame, id: IncidentId) -> Decision {
     is_freed = @owners[Int(frame)] is :nobody
     decision = if is_freed { Decision.retire } else { policy.decide_without_room(contents) }
     @incidents[Int(id)].decision = decision
-    if decision is :drop { @incidents[Int(id)].mappings = @unmap_users(frame).size }
+    if decision is :save and owner is :file(page) {
+      @save(page, frame)
+      @set_block(page, :on_disk)
+    }
+
+    if decision is :drop | :save { @incidents[Int(id)].mappings = @unmap_users(frame).size }
     return decision
   }
 

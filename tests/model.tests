@@ -353,7 +353,7 @@ fn World.report_failure(edit self, frame: Frame) {
   is_news = not @retired.has(frame)
   incident = @kernel.inject_failure(frame)
   expect incident.frame == frame and @kernel.is_retired(frame)
-  if incident.decision is :drop { @check_no_room(frame) }
+  if incident.decision is :drop { @check_no_room() }
   expect (incident.decision is :halt) == @held.has(frame)
   expect (incident.decision is :signal) == (is_news and @is_loss(frame))
 }
@@ -362,7 +362,10 @@ fn World.report_weakness(edit self, frame: Frame) {
   @cause = :report
   @damaged.add(frame)
   incident = @kernel.inject_weakness(frame)
-  if incident.decision is :watch | :drop and not @held.has(frame) { @check_no_room(frame) }
+  if incident.decision is :watch | :drop | :save and not @held.has(frame) { @check_no_room() }
+  if incident.decision is :save {
+    @save(@blocks.find_where(it => it.page == incident.file_page) else panic("it's no file's page"))
+  }
 }
 
 fn World.is_loss(self, frame: Frame) -> Bool {
@@ -396,12 +399,12 @@ fn World.check_cut_short(edit self, task: Int, error: Error) {
 
 fn World.check_out_of_memory(self, error: Error) {
   expect error == :out_of_memory
-  @check_no_room(moving: none)
+  @check_no_room()
 }
 
-fn World.check_no_room(self, moving: Frame?) {
+fn World.check_no_room(self) {
   expect @kernel.free_frames() == 0
-  for index in 0..@blocks.size { expect @cached(index) is none or @cached(index) == moving }
+  for index in 0..@blocks.size { expect @cached(index) is none }
 }
 
 fn World.signal(edit self, task: Int, id: Int) {
@@ -435,9 +438,7 @@ fn World.follow_write_backs(edit self) {
     } else {
       @save(index)
       expect (@cached(index) is none) == is_for_room
-      is_weak =
-        @cache.any((frame, block) => block.page == @blocks[index].page and @damaged.has(frame))
-      if not is_weak { is_for_room = @cause is some(:scrub) }
+      is_for_room = @cause is some(:scrub)
     }
   }
 
@@ -466,7 +467,11 @@ fn World.follow_new_incidents(edit self) {
     expect (incident.decision is :ignore) == @retired.has(frame)
     expect (incident.damage is :destroyed) == @destroyed.has(frame)
     @check_details(incident)
-    if incident.decision is :watch { expect not @destroyed.has(frame) } else { @retired.add(frame) }
+    if incident.decision is :watch {
+      expect not @destroyed.has(frame) and not @cache.has(frame)
+    } else {
+      @retired.add(frame)
+    }
 
     if incident.decision is :halt {
       expect @held.has(frame)
@@ -581,12 +586,12 @@ test "those runs reach every decision, discovery and kind of page" {
   set_time_limit(120s)
   var seen = Set<Text>()
   for seed in 0..400 {
-    for incident in run(seed, frame_count: 14) {
+    for incident in run(seed, frame_count: 14) + run(seed, frame_count: 3) {
       seen.add("decision {incident.decision.name}")
       seen.add("{incident.contents.name} {incident.damage.name}")
       seen.add(if incident.discovery is :touch(_) { "touch" } else { "{incident.discovery}" })
     }
   }
 
-  expect seen.size == 8 + 7 * 2 + 7
+  expect seen.size == 9 + 7 * 2 + 7
 }

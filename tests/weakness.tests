@@ -125,3 +125,26 @@ test "a page whose users are all ended in making room for it is retired, with on
     expect incident.decision == :retire and incident.mappings == 0 and counts(kernel) == (1, 0)
   }
 }
+
+test "a weakening unsaved page with nowhere to go is saved and dropped" {
+  var kernel = Kernel.new(2, page_size: 4)
+  (task, heap) = task_with_data(edit kernel, dies_at_once)
+  file = kernel.create_file("old")
+  address = kernel.map_file(task, file, :shared)
+  kind = each(Contents.dirty_file, :unbacked_file)
+  kernel.write(task, address, "new")
+  if kind is :unbacked_file {
+    kernel.sync(file)
+    kernel.inject_disk_failure(FilePage { file, index: 0 })
+  }
+
+  writes = kernel.disk_writes()
+  incident = kernel.inject_weakness(frame_at(kernel, task, address))
+  expect "{incident}"
+    == "#0 frame 1 ({kind.name}, file 0 page 0) weakening: saved to disk and dropped"
+  expect incident.decision == :save and incident.mappings == 1 and kernel.incidents.size == 1
+  expect counts(kernel) == (0, writes + 1) and kernel.usable_frames() == 1
+  expect kernel.read(task, address, 3) fails :out_of_memory
+  kernel.unmap(task, heap)
+  expect kernel.read(task, address, 3) == "new"
+}
