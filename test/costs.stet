@@ -13,6 +13,7 @@ type Burden =
   | regions
   | tasks
   | files
+  | unsaved_pages
   | queued_signals
   | freed_pages
   | evicted_pages
@@ -27,6 +28,7 @@ type Job =
   | remap
   | access
   | sync
+  | write_back
   | kernel_frame
   | reload
   | migrate
@@ -81,6 +83,10 @@ fn Rig.add(edit self, burden: Burden) {
         @kernel.write(other, @kernel.map_file(other, @kernel.create_file("f"), :shared), "o")
       }
     }
+    :unsaved_pages => {
+      other = @kernel.spawn()
+      @kernel.write(other, @kernel.map_file(other, @kernel.create_file(bytes), :shared), bytes)
+    }
     :queued_signals => for _ in 0..burden_size {
       _ = @kernel.inject_failure(@frame_at(@heap))
       @kernel.restore(@task, @heap, "h")
@@ -132,6 +138,14 @@ fn Rig.run(edit self, job: Job) {
     :access => @kernel.write(@task, @heap, @kernel.read(@task, @code, 1))
     :sync => {
       @kernel.write(@task, @code, "c")
+      @kernel.sync(@file)
+    }
+    :write_back => {
+      @kernel.write(@task, @code, "c")
+      writes = @kernel.disk_writes()
+      @kernel.set_unsaved_limit(@kernel.unsaved_pages() - 1)
+      if @kernel.disk_writes() != writes + 1 { panic("one page should have been written back") }
+      @kernel.set_unsaved_limit(none)
       @kernel.sync(@file)
     }
     :kernel_frame => @kernel.free_kernel_frame(@kernel.allocate_kernel_frame())

@@ -18,6 +18,8 @@ fn main() {
   boot_a_large_server()
   fork_after_freeing(1_000_000)
   unmap_oldest_first(300_000)
+  few = write_through(100)
+  check(write_through(1_000_000) < few * 20, "making room paid for the machine's other pages")
 }
 
 // One task's page fails over and over, while the other tasks mind their own.
@@ -128,6 +130,28 @@ fn unmap_oldest_first(region_count: Size) {
   report("unmap among {region_count.with_commas()} regions", start, region_count)
   check(Clock.monotonic() - start < 3s, "an unmap paid for the task's other regions")
   check(kernel.free_frames() == region_count, "a frame leaked")
+}
+
+// Memory is full of changed pages, each in a file and a task of its own. Another task then writes
+// a large file, so that each of its pages needs a write-back. Returns how long that took.
+fn write_through(frame_count: Size) -> Duration {
+  var kernel = Kernel.new(frame_count, page_size: 1), rng = random.new(1)
+  for _ in 0..frame_count {
+    other = kernel.spawn()
+    kernel.write(other, kernel.map_file(other, kernel.create_file("."), :shared), "x")
+  }
+
+  contents = rng.bytes(2_000_000)
+  task = kernel.spawn()
+  address = kernel.map_file(task, kernel.create_file(List.filled(contents.size, u8(0))), :shared)
+
+  start = Clock.monotonic()
+  kernel.write(task, address, contents)
+  taken = Clock.monotonic() - start
+  report("write-back among {frame_count.with_commas()} unsaved pages", start, contents.size)
+  check(kernel.disk_writes() == contents.size, "the wrong number of pages was saved")
+  check(kernel.read(task, address, contents.size) == contents, "bad data")
+  taken
 }
 
 fn frame_at(kernel: Kernel, task: TaskId, address: Int) -> Frame {
