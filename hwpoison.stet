@@ -66,13 +66,19 @@ pub type Kernel {
   }
 
   // Those calls each claim what they do change. One that fails has changed no data, unless it's a
-  // write that got partway.
-  claim every pub method except [write] {
+  // write that got partway, or a restore whose task was then ended.
+  claim every pub method except [write, restore] {
     if fails and (old self).is_valid() { @keeps_data(old self) }
   }
 
   // A task is only ended if one of its own pages has lost its data, which a clean page never has.
-  claim every pub method except [exit, inject_failure, inject_weakness, scrub] {
+  claim every pub method except [
+    exit,
+    inject_failure,
+    inject_weakness,
+    inject_disk_failure,
+    scrub,
+  ] {
     if (old self).is_valid() { @spares_the_whole(old self) }
   }
 
@@ -105,6 +111,9 @@ pub type Kernel {
   claim every method except [task, block, end] {
     if (old self).names_the_stopped() { @names_the_stopped() }
   }
+
+  // A record never changes what it says was found, or how.
+  claim every method except [task, block] { keeps_records(old @incidents, @incidents) }
 
   // Nothing brings a retired frame back. `task` and `block` only lend a place.
   claim every method except [task, block] { stay_retired(old @frames, @frames) }

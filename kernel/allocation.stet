@@ -20,6 +20,15 @@ pub fn Kernel.free_kernel_frame(edit self, frame: Frame) fails Error {
 
 // Returns a frame for a task's access, or fails as that access should.
 fn Kernel.allocate_for(edit self, task: TaskId, owner: Owner) -> Frame {
+  claim @only_write_backs_harm(old self)
+  claim if fails :data_lost(id) { @is_killed(task, id) }
+  claim if fails and (old self).is_consistent() { @has_made_room(old self, but: none) }
+  claim if succeeds and (old self).is_consistent() {
+    @has_made_room(old self, but: result) and @owner(result) == owner and @is_vacant(result)
+  }
+
+  claim if (old self).is_running(task) and not fails :data_lost(_) { @is_running(task) }
+
   if @allocate(owner, task) is some(frame) { return frame }
   @check_survived(task)
   fail Error.out_of_memory
@@ -29,7 +38,45 @@ fn Kernel.allocate_for(edit self, task: TaskId, owner: Owner) -> Frame {
 // ends tasks, so this gives up if that leaves nobody to use the frame: the task that's waiting for
 // it has ended, or the page that's being moved has been freed.
 fn Kernel.allocate(edit self, owner: Owner, task: TaskId?) -> Frame? {
+  claim if result is some(frame) {
+    not (old self).is_retired(frame) and not @is_retired(frame) and @ram.is_sound(frame)
+  }
+
+  claim @only_write_backs_harm(old self)
+  claim if (old self).is_consistent() { @has_made_room(old self, but: result) }
+  claim if (old self).is_consistent() and result is some(frame) {
+    @owner(frame) == owner and @is_vacant(frame) and (old self).owner(frame) is not :kernel
+  }
+
+  claim if result is not none and task is some(it) and (old self).is_running(it) { @is_running(it) }
+
+  // It never takes the page that's being moved.
+  claim if (old self).is_consistent() {
+    every contents: Contents {
+      if @has_freed_moving(old self) { result is none } else { @keeps_moving(old self, contents) }
+    }
+  }
+
+  claim if (old self).is_consistent() and @moving is some(frame) {
+    every contents: Contents {
+      if (old self).is_leaving(frame, contents) { result != frame }
+    }
+  }
+
   loop {
+    invariant stay_retired(old @frames, @frames) and @only_write_backs_harm(old self)
+    invariant if task is some(it) and (old self).is_running(it) { @is_running(it) }
+    invariant if (old self).is_consistent() { @has_made_room(old self, but: none) }
+    invariant if (old self).is_consistent() {
+      every contents: Contents { @keeps_moving(old self, contents) }
+    }
+
+    invariant if (old self).is_consistent() {
+      every frame: Frame {
+        (old self).owner(frame) is not :kernel or @owner(frame) is :kernel
+      }
+    }
+
     if @take_frame(owner) is some(frame) { return frame }
     @write_back(try @oldest_to_evict(), :write_back)
     if task is some(it) and @task(it).status is not :running { return none }
@@ -47,7 +94,7 @@ fn Kernel.oldest_to_evict(self) -> FilePage? {
 // evict clean pages and retire damaged frames, but it never harms a task.
 fn Kernel.take_frame(edit self, owner: Owner) -> Frame? {
   claim if result is some(frame) {
-    not (old self).is_retired(frame) and not @is_retired(frame) and @ram.health_of(frame) is :sound
+    not (old self).is_retired(frame) and not @is_retired(frame) and @ram.is_sound(frame)
   }
 
   claim nobody_ended(old @tasks, @tasks)

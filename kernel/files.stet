@@ -87,17 +87,30 @@ pub fn Kernel.sync(edit self, file: FileId) fails Error {
 // Spoils a page's copy on disk, until it's next written. The kernel learns of it at once.
 pub fn Kernel.inject_disk_failure(edit self, page: FilePage) fails Error {
   claim if succeeds and (old self).is_valid() { @has_spoiled(old self, page) }
+  claim @only_write_backs_harm(old self)
+
+  // If the page's frame was destroyed already, this is what loses its data.
+  claim if (old self).is_valid()
+      and not ((old self).cache_of(page) is some(frame) and (old self).is_destroyed(frame)) {
+    @spares_the_whole(old self)
+  }
 
   @check_file(page.file)
   if not 0 <= page.index < @files[Int(page.file)].blocks.size { fail Error.no_such_page }
   @files[Int(page.file)].disk.fill(page.index, 0xee)
   match @block(page) {
     :on_disk => @set_block(page, :unreadable)
-    :clean(frame, _) => @set_unsaved(page, frame, is_changed: false)
+    :clean(frame, _) => {
+      @set_unsaved(page, frame, is_changed: false)
+      prove if (old self).is_valid() { @is_valid() and @has_spoiled(old self, page) }
+      prove if (old self).is_valid() and not (old self).is_destroyed(frame) {
+        @loses_nothing(old self)
+      }
+
+      @meet_limit()
+    }
     :dirty(_, _) | :unbacked(_, _) | :unreadable | :lost(_) => {}
   }
-
-  @meet_limit()
 }
 
 // Returns the frame that caches a file's page, if one does.
@@ -162,15 +175,15 @@ fn Kernel.set_unsaved(edit self, page: FilePage, frame: Frame, is_changed: Bool)
 
 // Returns the frame that caches a page, after reading it from disk if need be.
 fn Kernel.cache(edit self, task: TaskId, page: FilePage) -> Frame {
-  claim if (old self).is_valid() {
-    @is_valid()
-      and @has_same_tasks(old self)
-      and @keeps_data(old self)
-      and (fails or @cache_of(page) == result)
-      and every user: User {
-        @entry(user) is none or @entry(user) == (old self).entry(user)
-      }
+  claim if (old self).is_valid() and (old self).is_running(task) {
+    @preserves(old self)
+      and @spares_the_whole(old self)
+      and @has_no_new_entry(old self)
+      and (fails or (@cache_of(page) == result and @is_running(task)))
   }
+
+  claim @only_write_backs_harm(old self)
+  claim if fails :data_lost(id) { @is_killed(task, id) }
 
   if @cached_frame(page) is some(frame) { return frame }
   frame = @allocate_for(task, :file(page))

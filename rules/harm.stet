@@ -31,6 +31,32 @@ spec fn Kernel.spares_all(self, before: Kernel) -> Bool {
   @is_halted == before.is_halted and nobody_ended(before.tasks, @tasks)
 }
 
+// The same, apart from tasks that were ended for a destroyed frame that a write-back has just
+// found.
+spec fn Kernel.only_write_backs_harm(self, before: Kernel) -> Bool {
+  @is_halted == before.is_halted
+    and keeps_records(before.incidents, @incidents)
+    and @tasks.size == before.tasks.size
+    and every at, task in @tasks {
+      task.status == before.tasks[at].status
+        or (task.status is :killed(id)
+          and Int(id) >= before.incidents.size
+          and @incidents.get(Int(id)) is some(incident)
+          and incident.discovery is :write_back
+          and incident.damage is :destroyed)
+    }
+}
+
+spec fn keeps_records(before: [Incident], after: [Incident]) -> Bool {
+  after.size >= before.size and every at, incident in before {
+    after[at].discovery == incident.discovery and after[at].damage == incident.damage
+  }
+}
+
+spec fn Kernel.is_killed(self, task: TaskId, id: IncidentId) -> Bool {
+  @tasks.get(Int(task)) is some(it) and it.status == :killed(id)
+}
+
 // Whether each task that has stopped, short of a halt, had a policy that allows it.
 spec fn Kernel.heeds_policies(self, before: Kernel, toucher: TaskId?) -> Bool {
   @is_halted
