@@ -16,7 +16,13 @@ part kernel/access, kernel/allocation, kernel/files, kernel/incidents, kernel/re
 part kernel/regions, kernel/saving, kernel/tasks
 
 // The terms that the claims use, and the lemmas behind their proofs. None of these is compiled.
-part rules/changes, rules/consistency, rules/data, rules/harm, proofs/access, proofs/recovery
+part rules/changes
+part rules/consistency
+part rules/data
+part rules/harm
+part rules/room
+part proofs/access
+part proofs/recovery
 
 pub type Frame = frames.Frame
 pub type FrameCount = frames.FrameCount
@@ -112,6 +118,41 @@ pub type Kernel {
     if (old self).names_the_stopped() { @names_the_stopped() }
   }
 
+  // No call leaves more unsaved pages than the limit allows, even if it fails.
+  claim every pub method {
+    if (old self).is_within_limit() { @is_within_limit() }
+  }
+
+  claim every method except [task, block, set_unsaved_limit] {
+    @unsaved_limit == old @unsaved_limit
+  }
+
+  // Only a write, a restore or a disk failure makes a page unsaved.
+  claim every method except [
+    task,
+    block,
+    write,
+    write_piece,
+    frame_to_write,
+    make_dirty,
+    restore,
+    restore_file_page,
+    inject_disk_failure,
+    set_unsaved,
+  ] { @unsaved_count <= old @unsaved_count }
+
+  // The count that the limit applies to is the real one, and the queues miss no page.
+  claim every method except [task, block, set_block] {
+    if (old self).queues_match() { @queues_match() }
+  }
+
+  // A call only fails for lack of memory if no frame is free, and none has a file's page.
+  claim every pub method {
+    if fails :out_of_memory and (old self).queues_match() and old @moving is none { @is_full() }
+  }
+
+  claim every method except [task, block] { @moving is none or @moving == old @moving }
+
   // A record never changes what it says was found, or how.
   claim every method except [task, block] { keeps_records(old @incidents, @incidents) }
 
@@ -174,6 +215,7 @@ Error is Shown {
 
 pub fn Kernel.new(frame_count: FrameCount, page_size: PageSize = 4096) -> Kernel {
   claim result.is_valid() and result.has_its_own_pages() and result.names_the_stopped()
+  claim result.queues_match() and result.unsaved_limit is none and result.moving is none
 
   Kernel {
     ram: Ram.new(frame_count, page_size),

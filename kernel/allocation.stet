@@ -27,6 +27,7 @@ fn Kernel.allocate_for(edit self, task: TaskId, owner: Owner) -> Frame {
     @has_made_room(old self, but: result) and @owner(result) == owner and @is_vacant(result)
   }
 
+  claim if fails :out_of_memory and (old self).queues_match() and old @moving is none { @is_full() }
   claim if (old self).is_running(task) and not fails :data_lost(_) { @is_running(task) }
 
   if @allocate(owner, task) is some(frame) { return frame }
@@ -49,6 +50,12 @@ fn Kernel.allocate(edit self, owner: Owner, task: TaskId?) -> Frame? {
   }
 
   claim if result is not none and task is some(it) and (old self).is_running(it) { @is_running(it) }
+
+  claim if result is none and (old self).queues_match() {
+    @is_full()
+      or (task is some(it) and not @is_running(it))
+      or (@moving is some(frame) and @owner(frame) is :nobody)
+  }
 
   // It never takes the page that's being moved.
   claim if (old self).is_consistent() {
@@ -86,6 +93,12 @@ fn Kernel.allocate(edit self, owner: Owner, task: TaskId?) -> Frame? {
 
 // The page that's being moved keeps its place among the unsaved ones, so it's passed over.
 fn Kernel.oldest_to_evict(self) -> FilePage? {
+  claim if result is none and @queues_match() {
+    every page: FilePage {
+      @is_backed(page) or @cache_of(page) is none or @cache_of(page) == @moving
+    }
+  }
+
   oldest = try @unsaved.first(0)
   if @cached_frame(oldest) == @moving { @unsaved.second(0) } else { oldest }
 }
@@ -107,6 +120,10 @@ fn Kernel.take_frame(edit self, owner: Owner) -> Frame? {
   }
 
   claim if (old self).is_consistent() { @keeps_data(old self) }
+  claim if result is none and (old self).queues_match() {
+    (every frame: Frame { not @frames.is_free(frame) })
+      and every page: FilePage { @block_of(page) is not some(:clean(_, _)) }
+  }
 
   loop {
     invariant stay_retired(old @frames, @frames)

@@ -133,10 +133,12 @@ fn Kernel.check_file(self, file: FileId) {
 
 fn Kernel.block(self, page: FilePage) -> edit Block { @files[Int(page.file)].blocks[page.index] }
 
-// Every change to a block goes through this, `set_clean` or `set_unsaved`, which keep the queues in
-// step.
+// Every change to a block goes through this or the next three, which keep the queues in step.
 fn Kernel.set_block(edit self, page: FilePage, block: Block) {
   claim @block_of(page) == block and @has_same_blocks(old self, but: page)
+  claim if (old self).queues_match() and block is :on_disk | :unreadable | :lost(_) {
+    @queues_match()
+  }
 
   match @block(page) {
     :clean(_, link) => @evictable.remove(0, link)
@@ -155,7 +157,8 @@ fn Kernel.set_clean(edit self, page: FilePage, frame: Frame) {
     and it == frame
     and @has_same_blocks(old self, but: page)
 
-  @set_block(page, :clean(frame, @evictable.push(0, page)))
+  @set_block(page, :on_disk)
+  @block(page) = :clean(frame, @evictable.push(0, page))
 }
 
 // A page that's already unsaved keeps its place in the queue, and so its age.
@@ -171,6 +174,16 @@ fn Kernel.set_unsaved(edit self, page: FilePage, frame: Frame, is_changed: Bool)
   }
 
   @block(page) = if is_changed { :dirty(frame, link) } else { :unbacked(frame, link) }
+}
+
+fn Kernel.move_unsaved(edit self, page: FilePage, frame: Frame) {
+  claim @is_unsaved_in(page, frame) and @has_same_blocks(old self, but: page)
+
+  @block(page) = match @block(page) {
+    :dirty(_, link) => :dirty(frame, link)
+    :unbacked(_, link) => :unbacked(frame, link)
+    :on_disk | :clean(_, _) | :unreadable | :lost(_) => panic("that page isn't unsaved")
+  }
 }
 
 // Returns the frame that caches a page, after reading it from disk if need be.

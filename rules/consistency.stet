@@ -120,7 +120,3 @@ spec fn Region.shown(self, page: Int) -> FilePage? {
   :file(file, _) = @source else return none
   if @covers(page) { FilePage { file, index: page - @first_page } } else { none }
 }
-
-spec fn Kernel.is_within_limit(self) -> Bool {
-  if @unsaved_limit is some(limit) { @unsaved_count <= limit } else { true }
-}
