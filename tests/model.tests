@@ -49,7 +49,7 @@ type World {
   room: List<Frame> = [],  // The frames that are free, or have a clean page.
 }
 
-fn run(seed: Int, frame_count: Size) -> List<Incident> {
+fn World.new(seed: Int, frame_count: Size) -> World {
   var kernel = Kernel.new(frame_count, page_size: 2)
   var files = List<FileId>(), blocks = List<Block>()
   for contents in file_contents {
@@ -61,7 +61,11 @@ fn run(seed: Int, frame_count: Size) -> List<Incident> {
     }
   }
 
-  var world = World { kernel, frame_count, files, rng: random.new(seed), blocks }
+  World { kernel, frame_count, files, rng: random.new(seed), blocks }
+}
+
+fn run(seed: Int, frame_count: Size) -> List<Incident> {
+  var world = World.new(seed, frame_count)
   for _ in 0..250 {
     world.step()
     world.check()
@@ -71,6 +75,35 @@ fn run(seed: Int, frame_count: Size) -> List<Incident> {
   for task in world.running() { world.take_signals(task) }
 
   world.kernel.incidents
+}
+
+// Random damage is seldom in a write-back's way. So after each step, this destroys the oldest
+// unsaved page in a copy of the world, and carries on there for a moment. Returns those copies' new
+// records.
+fn run_with_ambushes(seed: Int, frame_count: Size) -> List<Incident> {
+  var world = World.new(seed, frame_count), incidents = List<Incident>()
+  for _ in 0..100 {
+    world.step()
+    world.check()
+    if world.kernel.is_halted { break }
+    frame = world.cached(world.unsaved.first() else continue) else panic("it's in memory")
+
+    var other = copy world
+    other.destroy(frame)
+    other.kernel.inject_silent_failure(frame)
+    other.check()
+    target = Frame(u32(other.rng.below(frame_count)))
+    match other.rng.below(4) {
+      0 => other.report_weakness(target)
+      1 => other.report_failure(target)
+      else => other.step()
+    }
+
+    other.check()
+    incidents.extend(other.kernel.incidents[world.kernel.incidents.size..])
+  }
+
+  incidents
 }
 
 fn World.step(edit self) {
@@ -594,4 +627,15 @@ test "those runs reach every decision, discovery and kind of page" {
   }
 
   expect seen.size == 9 + 7 * 2 + 7
+}
+
+test "it also does when a write-back is about to find a destroyed frame" (seed: u32) {
+  _ = run_with_ambushes(seed, frame_count: each(2, 3, 5, 9))
+}
+
+test "those runs reach a task's own page whose users are all ended in making room for it" {
+  expect List.filled_by(200, seed => seed).any(seed => {
+    run_with_ambushes(seed, frame_count: 3)
+      .any(it => it.contents is :anonymous and it.decision is :retire)
+  })
 }
