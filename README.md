@@ -40,13 +40,15 @@ demo/main.stet tells a longer story: `stet build demo/main.stet -o tmp/demo && t
 |-|-|-|
 | Nothing | `retire` | `retire` |
 | A clean page of a file | `migrate`, or `drop` if there's no room | `reload`, or `drop` if there's no room |
-| A changed page of a file, one whose disk copy is bad, or a task's own memory | `migrate`, or `watch` if there's no room | `signal` |
+| An unsaved page of a file | `migrate`, or `save` if there's no room | `signal` |
+| A task's own memory | `migrate`, or `watch` if there's no room | `signal` |
 | The kernel's own data | `watch` | `halt` |
 | Nothing, as it's already retired | `ignore` | `ignore` |
 
-A dropped page is reloaded on its next touch. A watched frame stays in use until it's freed, or until
-a scrub or another report finds room to move it. Every other damaged frame is retired as soon as its
-damage is found.
+A page is weakening when you say so, since the kernel counts no corrected errors. `save` writes a page
+to disk and drops it. A dropped page is reloaded on its next touch, which fails with `:out_of_memory`
+until a frame can be had. A watched frame stays in use until it's freed, or until a scrub or another
+report finds room to move it. Every other damaged frame is retired as soon as its damage is found.
 
 When data is lost, each user's `Policy` says what happens to it:
 
@@ -57,7 +59,37 @@ When data is lost, each user's `Policy` says what happens to it:
 
 Every read or write of a lost page fails with `:data_lost`, until a task calls `restore` on it.
 If it was lost to a bad disk block while it wasn't in memory, the failure is `:disk_error`, and there's
-no signal.
+no signal, nor any failure from `sync`. `restore` fails with `:not_lost` for silent damage that nothing
+has found yet. A task that catches immediate signals, and finds such damage by its own touch, gets both
+`:data_lost` and a queued signal.
+
+## Writing pages back
+A file's page is *unsaved* if it's in memory, and is changed or has a bad copy on disk. Its age counts
+from when it became unsaved, and further writes or moves don't reset it. A *write-back* saves the
+oldest, just as a sync of that page would. A task's own memory, including the pages that it has written
+in a private mapping, is never saved.
+
+**Making room.** Whenever the kernel needs a frame, it takes a free one, or else evicts the oldest clean
+page, or else writes a page back and evicts it. A call fails with `:out_of_memory` only if none of those
+is possible. Recovery does the same, but never takes the page that it's moving. The users of a page that
+it evicts aren't in its record.
+
+**A limit.** `set_unsaved_limit` takes a count from 0 up, or `none`, which is the default. A negative one
+fails with `:bad_size`. Whenever the whole machine has more unsaved pages than that, it writes back until
+it hasn't: when the limit is set, after each page of a write, and after a restore or a disk failure.
+Those pages stay in memory, clean.
+
+**Damage.** A write-back that finds its frame destroyed writes nothing. That's an incident of its own,
+"found by a write-back", in which the page's users are treated by their policies. The kernel then carries
+on making room or meeting the limit. This is the only way that an access to good data, a report of
+weakness or the failure of a clean page can end a task.
+- If it ends the task that's reading, writing or restoring, that call goes no further, and fails with
+  `:data_lost` for the incident. The limit is still met, and what the call had written stays.
+- If it ends every user of a task's own page that was being moved, that frame is just retired, and its
+  one record says `retire`.
+
+**Counts.** `unsaved_pages` says how many there are. `disk_writes` says how many pages have been saved so
+far, by any means. Creating a file counts for none.
 
 ## The calls
 
@@ -65,7 +97,7 @@ no signal.
 |-|-|
 | Run tasks | `spawn`, `fork`, `exit`, `status`, `set_policy`, `take_signals` |
 | Use memory | `map_anonymous`, `map_file`, `unmap`, `read`, `read_into`, `write`, `restore` |
-| Keep files | `create_file`, `sync` |
+| Keep files | `create_file`, `sync`, `set_unsaved_limit`, `unsaved_pages`, `disk_writes` |
 | Give the kernel memory of its own | `allocate_kernel_frame`, `free_kernel_frame` |
 | Pick a frame | `frame_of`, `cached_frame` |
 | Break things | `inject_failure`, `inject_weakness`, `inject_silent_failure`, `inject_disk_failure` |
@@ -78,8 +110,10 @@ has used, plus about 40 bytes for every frame. Incidents and the statuses of end
 
 An incident on a page with one user takes 0.1 to 0.2 µs, plus the time to copy the page, whether the
 machine has a thousand tasks or a million. test/scale.stet measures that. If no frame is free, it also
-visits the users of the clean page that it evicts. A `sync` goes through all of its file's pages, and
-an `unmap` through its region or the task's page table, whichever is smaller.
+visits the users of any page that it evicts, or that a write-back finds lost. Writing a page back and
+evicting it takes about as long, among a hundred unsaved pages or a million, and the two counts take
+constant time. A `sync` goes through all of its file's pages, and an `unmap` through its region or the
+task's page table, whichever is smaller.
 
 ## What's proved
 These hold after any sequence of calls on a new `Kernel`. rules/ defines the terms that the claims use.
@@ -91,8 +125,8 @@ whether or not the kernel has noticed.
   check on every call, that the frame isn't destroyed. That the kernel recovers first, and so never
   fails that check, is only tested.
 - A write that succeeds reads back. It changes no other byte, and reaches other tasks only through a
-  shared mapping. One that fails has written at most a first part of its bytes. Neither writes to a
-  lost page.
+  shared mapping. One that fails has written some first part of its bytes, which may be none or all.
+  Neither writes to a lost page.
 - A destroyed frame loses just the pages that had their only copy in it, and a bad disk block loses
   at most its own page. Only `restore` gives a lost page bytes again.
 - A sync only succeeds if each of the file's pages then has a sound copy on disk, apart from those that
@@ -100,18 +134,22 @@ whether or not the kernel has noticed.
 - A fork has its parent's bytes and its parent's losses. A new file has the contents that it was
   given, and a new region shows its file, or zeros.
 - Nothing else changes a byte of a file or of a running task's mapped memory. That includes reloading,
-  copying away, evicting, syncing and scrubbing.
+  copying away, evicting, writing back, syncing and scrubbing. So no write-back makes a destroyed frame's
+  bytes a file's contents, which also rests on that check.
 
 **A clean page costs no task its life.**
 - A file's page has a sound copy on disk when it's created, and after a sync unless it's lost. It keeps
   that until it's written through a shared mapping, or its disk block is spoiled.
-- Destroying the frame that caches such a page ends nobody and doesn't halt the machine. Nor does
-  a report that a readable frame is weakening.
-- A read or a write of pages that all have their data ends nobody and doesn't fail with `:data_lost`,
+- Destroying the frame that caches such a page doesn't halt the machine, and ends nobody except by a
+  write-back that finds a destroyed frame. The same goes for a report that a readable frame is weakening,
+  a restore, a disk failure, setting the limit, and a read or a write of pages that all have their data,
   even if it finds their frames destroyed.
-- Short of a halt, `inject_failure` ends only tasks that have that frame in their page tables. Any
-  other call but `exit`, such as a sync or a scrub, ends only tasks that map a lost page. `exit` ends
-  only the task that it names.
+- Such an access fails with `:data_lost` only if its task was ended, and then names that incident.
+- A write-back ends only tasks that have its frame in their page tables, and only if that's destroyed.
+- Short of a halt, `inject_failure` on any frame but a clean page's ends only tasks that have that frame
+  in their page tables. `exit` ends only the task that it names. Any other call, such as a sync or a
+  scrub, ends only tasks that already map a lost page. That leaves out a disk failure under a destroyed
+  frame, which is itself what loses the page.
 - Short of a halt or its own `exit`, a task that catches the signal is never ended, and one whose policy
   is `:on_touch` is ended only by a read or a write of its own.
 
@@ -122,35 +160,45 @@ whether or not the kernel has noticed.
 - `usable_frames` is always the number of frames that aren't retired, so each is subtracted just once.
 - Recovering from a destroyed frame retires it.
 
+**The limit holds, and memory isn't refused needlessly.**
+- With a limit of n, there are at most n unsaved pages after any call, even one that fails. Only
+  `set_unsaved_limit` changes the limit, and `unsaved_pages` is always the real number.
+- A call only fails with `:out_of_memory` if no frame is free and no file has a page in memory.
+
 **The rest.**
 - A frame's reverse links are exactly the page table entries that point at it.
 - The machine halts only when a failure has been injected into the kernel's own memory. After that,
   every call that could change it fails with `:halted` and changes nothing.
 - A task that's killed or halted is among the victims of the incident that its status names.
-- The policy never chooses to copy a destroyed page, and reloads or drops only a clean one.
+- The policy never chooses to copy or save a destroyed page. It chooses `reload` or `drop` only for a
+  clean page, `save` only for an unsaved one, and `watch` only for a task's own memory or the kernel's.
 
 The proofs are about calls that return or fail. They don't show that a call ends without a panic, or
-that an access which should succeed does. For example, they'd allow a needless `:out_of_memory`.
+that an access which should succeed does. For example, they'd allow a needless `:disk_error`.
 
 ## What's checked on every call
 Each of these would be a panic, as would an index that's out of range.
 - No byte is read from or written to a destroyed frame.
 - A page is read from disk only if it's marked as current there.
 - No frame is freed or retired while it has a reverse link.
-- Only a clean page is evicted.
+- Only a clean page is evicted, and only an unsaved one is written back.
+- The page that's being moved isn't written back to make room for itself.
 
 ## What's only tested
 Random workloads and faults, on two files and 1 to 40 frames, are run against a plain model that finds
 a page's users by scanning every task (tests/model.tests). That and the rest of tests/ test that:
 - No call panics, even with a bad argument.
-- An access to good data succeeds unless no frame is free and none can be evicted.
-- A page is only dropped, or left weakening in place, if there's no room or it's the kernel's own.
+- An access to good data succeeds, unless there's no room or a write-back ends its task.
+- Write-backs take the oldest unsaved page, and only as many as room or the limit calls for.
+  `disk_writes` counts every save.
+- A page is only dropped, saved and dropped, or left weakening in place, if there's no room or it's the
+  kernel's own.
 - Each user of a lost page is ended, warned or deferred as its policy says, and gets just its own
   signals. A failed access or sync names the right incident.
-- Every incident has a record, with the right page, finder, count of mappings and victims.
+- Every incident has one record, with the right page, finder, count of mappings and victims.
 - A read or a write that fails partway has done all of the pages before that one.
 - The oldest clean page is evicted first, no frame leaks, and only damaged frames are retired.
 
-That recovery doesn't scan other tasks is only tested, by timing it. test/costs.stet checks that it and
-the other common calls are no more than about 20 times slower among 200,000 other tasks, pages, regions,
-files or incidents, whether those are still there or have gone.
+That recovery doesn't scan other tasks is only tested, by timing it. test/costs.stet checks that it, a
+write-back, the counts and the other common calls are no more than about 20 times slower among 200,000
+other tasks, pages, regions, files or incidents, whether those are still there or have gone.
