@@ -66,8 +66,7 @@ pub proof fn decisions_do_no_needless_harm(damage: Damage, contents: Contents, d
   claim if decision is :reload | :drop { contents is :clean_file }
   claim if decision is :retire | :ignore { contents is :unused | :retired }
 
-  // Only a file's page goes to disk, and only one that has nowhere else to go stays in a weak
-  // frame.
+  // Only a file's page goes to disk, and no file's page stays in a weak frame.
   claim if decision is :save { contents is :dirty_file | :unbacked_file }
   claim if decision is :watch { contents is :anonymous | :kernel }
 
