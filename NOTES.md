@@ -1,13 +1,14 @@
 # Notes
 
 ## Open questions about the spec
-- **Does the kernel go on making room that nobody needs any more?** If a write-back ends the task that
-  wanted the frame, or every user of the task's own page that was being moved, it stops there. The
-  alternative is to go on until a frame is free, which saves and evicts a page for nothing. A reload
-  that the task's touch had begun is still finished, since other tasks may use that page.
-- **May reloading a clean page bring another page's loss to light?** It may, by a write-back, and that
-  can end the other page's users. They're taken to pay for that page, whose data was already gone, so
-  rule 2 stands. The alternative is to `drop` a clean page rather than write back for it.
+- **What becomes of a page that's unsaved when the machine halts?** The ticket reads files' pages in
+  again after a reboot, and writes nothing to disk. But the disk has only an older version of such a
+  page, or a bad one, and rule 1 forbids serving that. So the page is lost until it's restored. The
+  alternative is to go back silently to the last saved version, as a real server does, which needs an
+  exception to rule 1.
+- **Which incident is that loss part of?** The halt's, so the reboot adds no record for it, and a later
+  task that touches the page joins the halt's victims. The alternative is a record for each page, which
+  would also say which pages were lost.
 
 ## Rules that must always hold
 1. No task ever reads lost data as though it were good, whether from the damaged page, from a copy
@@ -26,6 +27,8 @@
 10. No call fails for lack of memory while some file's page could be saved or evicted to make room.
 11. Neither a write-back nor a count of them or of unsaved pages takes longer as the machine gets more
     pages, files or tasks.
+12. Straight after a reboot, every usable frame is free, and no task is running.
+13. Until it's rebooted, a halted machine refuses every other call that would change it.
 
 ## Other rules
 - A warning is a signal that a task catches and outlives. A task that doesn't catch it is ended.
@@ -34,6 +37,11 @@
 - A page is weakening when the caller says so. The package counts no corrected errors.
 - Recovery makes room as an access does, so it may evict someone else's page. That visits the page's
   users, who aren't in the record, and whose next read of it may fail with `:out_of_memory`.
+- The kernel stops making room once nobody needs it: when a write-back ends the task that wanted the
+  frame, or every user of the task's own page that was being moved. A reload that the task's touch had
+  begun is still finished, since other tasks may use that page.
+- Reloading a clean page may bring another page's loss to light, by a write-back, and that can end the
+  other page's users. They pay for that page, whose data was already gone, so rule 2 stands.
 - A weakening clean page is dropped if there's no room, so reading it fails with `:out_of_memory` until
   a frame can be had. An unsaved one is saved first.
 - A task that catches immediate signals, and finds silent damage by its own touch, gets both
@@ -43,8 +51,12 @@
   has found it.
 - A page's users are the tasks that have it in their page tables. A task that maps a file's page but
   hasn't touched it, or hasn't since it was evicted, hears of its loss on a touch, whatever its policy.
-- A halt is the one case that visits every task: its record lists every running task. After it, every call
-  that would change the kernel fails with `:halted`.
+- A halt is the one incident that visits every task: its record lists every running task.
+- A reboot frees frames in the order of their numbers, so its records are in that order too. It doesn't
+  look for damage in a frame that was already free.
+- A page that was lost or unreadable before a reboot still is, and a lost one names the same incident.
+- An unsaved page whose frame was silently destroyed before a halt is lost in the halt's incident. Its
+  frame gets the usual record as it's freed.
 - An error destroys a whole frame, and not just one cache line of it.
 - Running out of memory fails the access and ends no task.
 - A clean page's age counts from when it was last read in, saved or moved. An unsaved page's counts from
