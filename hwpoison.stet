@@ -12,8 +12,8 @@ import ./core/pages { Pages }
 import ./core/policy
 import ./core/ram { Ram }
 
-part kernel/access, kernel/allocation, kernel/files, kernel/incidents, kernel/recovery
-part kernel/regions, kernel/saving, kernel/tasks
+part kernel/access, kernel/allocation, kernel/files, kernel/incidents, kernel/rebooting
+part kernel/recovery, kernel/regions, kernel/saving, kernel/tasks
 
 // The terms that the claims use, and the lemmas behind their proofs. None of these is compiled.
 part rules/changes
@@ -183,6 +183,7 @@ pub type Error =
   | disk_error  // The page isn't in memory, and its copy on disk is bad. No signal is sent.
   | out_of_memory
   | halted
+  | not_halted
   | task_ended
   | no_such_task
   | no_such_file
@@ -200,6 +201,7 @@ Error is Shown {
       :disk_error => "the page can't be read from disk"
       :out_of_memory => "no frame is free, and no clean page can be evicted"
       :halted => "the machine has halted"
+      :not_halted => "the machine hasn't halted"
       :task_ended => "the task has ended"
       :no_such_task => "there's no such task"
       :no_such_file => "there's no such file"
