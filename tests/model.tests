@@ -69,10 +69,29 @@ fn run(seed: Int, frame_count: Size) -> List<Incident> {
   for _ in 0..250 {
     world.step()
     world.check()
-    if world.kernel.is_halted { break }
+    world.reboot()
   }
 
   for task in world.running() { world.take_signals(task) }
+
+  world.kernel.incidents
+}
+
+// Random damage seldom halts a machine, so this often destroys a frame of the kernel's own.
+fn run_with_halts(seed: Int, frame_count: Size) -> List<Incident> {
+  var world = World.new(seed, frame_count)
+  for _ in 0..250 {
+    if world.rng.chance(0.96) {
+      world.step()
+    } else if world.held.last() is some(frame) {
+      world.report_failure(frame)
+    } else {
+      world.hold_or_free()
+    }
+
+    world.check()
+    world.reboot()
+  }
 
   world.kernel.incidents
 }
@@ -85,7 +104,7 @@ fn run_with_ambushes(seed: Int, frame_count: Size) -> List<Incident> {
   for _ in 0..100 {
     world.step()
     world.check()
-    if world.kernel.is_halted { break }
+    world.reboot()
     frame = world.cached(world.unsaved.first() else continue) else panic("it's in memory")
 
     var other = copy world
@@ -203,6 +222,39 @@ fn World.hold_or_free(edit self) {
   if @held.pop() is some(frame) { return @kernel.free_kernel_frame(frame) }
   frame = @kernel.allocate_kernel_frame() catch error { return @check_out_of_memory(error) }
   @held.push(frame)
+}
+
+// Reboots the machine if it has halted, and otherwise checks that it refuses to.
+fn World.reboot(edit self) {
+  if not @kernel.is_halted {
+    expect @kernel.reboot() fails :not_halted
+    return
+  }
+
+  halt = @kernel.incidents.last_where(it => it.decision is :halt) else panic("it has halted")
+  var in_use = Set.of(@held)
+  for number, task in @tasks {
+    in_use.extend(task.pages.filter_map(page => @kernel.frame_of(TaskId(number), page.address)))
+  }
+
+  for index in 0..@blocks.size {
+    if @cached(index) is some(frame) { in_use.add(frame) }
+  }
+
+  damaged = in_use.intersection(@damaged).difference(@retired).keys().sorted()
+
+  // What was only in memory goes with the frame whose loss halted the machine.
+  for index in copy @unsaved { @blocks[index].data = :destroyed(halt.frame) }
+  @unsaved.clear()
+  @held.clear()
+  @kernel.reboot()
+
+  records = @kernel.incidents[@victims.size..]
+  expect records.map(it => it.frame) == damaged
+  expect records.all(it => it.discovery is :release and it.decision is :retire)
+  expect not @kernel.is_halted and @kernel.free_frames() == @kernel.usable_frames()
+  @check()
+  expect @running().is_empty() and @cache.is_empty()
 }
 
 fn World.data(self, task: Int, at: Int) -> Data {
@@ -637,5 +689,16 @@ test "those runs reach a task's own page whose users are all ended in making roo
   expect List.filled_by(200, seed => seed).any(seed => {
     run_with_ambushes(seed, frame_count: 3)
       .any(it => it.contents is :anonymous and it.decision is :retire)
+  })
+}
+
+test "it also does through halts and reboots" (seed: u32) {
+  _ = run_with_halts(seed, frame_count: each(2, 5, 14, 40))
+}
+
+test "those runs reach a second halt, and a later task that touches a page lost in a halt" {
+  expect List.filled_by(20, seed => seed).any(seed => {
+    halts = run_with_halts(seed, frame_count: 14).filter(it => it.decision is :halt)
+    halts.size > 1 and halts.any(it => it.victims.any((_, harm) => harm is not :halted))
   })
 }
