@@ -20,6 +20,9 @@ fn main() {
   unmap_oldest_first(300_000)
   few = write_through(100)
   check(write_through(1_000_000) < few * 20, "making room paid for the machine's other pages")
+  reboot_a_full_server(1_000_000)
+  bare = reboot_after(0)
+  check(reboot_after(1_000_000) < (bare + 10us) * 20, "a reboot paid for files or old incidents")
 }
 
 // One task's page fails over and over, while the other tasks mind their own.
@@ -101,6 +104,7 @@ fn boot_a_large_server() {
   report("GiB scrubbed", start, 256)
   check(kernel.usable_frames() == count - 2, "usable memory is off")
   check(kernel.read(task, heap, 4) == "data", "bad data")
+  report("GiB rebooted", halt_and_reboot(edit kernel), 256)
 }
 
 // A server frees the heap that it needed to start, and then forks a worker for each request.
@@ -152,6 +156,51 @@ fn write_through(frame_count: Size) -> Duration {
   check(kernel.disk_writes() == contents.size, "the wrong number of pages was saved")
   check(kernel.read(task, address, contents.size) == contents, "bad data")
   taken
+}
+
+// Each task has a page of its own, and an unsaved page of a file.
+fn reboot_a_full_server(task_count: Size) {
+  var kernel = Kernel.new(2 * task_count + 1, page_size: 1)
+  for _ in 0..task_count {
+    task = kernel.spawn()
+    kernel.write(task, kernel.map_anonymous(task, 1), "x")
+    kernel.write(task, kernel.map_file(task, kernel.create_file("."), :shared), "x")
+  }
+
+  report("task in a reboot of {task_count.with_commas()}", halt_and_reboot(edit kernel), task_count)
+  check(
+    kernel.unsaved_pages() == 0 and kernel.disk_writes() == 0,
+    "a page is unsaved, or was saved",
+  )
+}
+
+// A small machine has about this many files, pages in one more file, and old incidents. Returns how
+// long its quickest reboot took.
+fn reboot_after(count: Size) -> Duration {
+  var kernel = Kernel.new(64, page_size: 1), best: Duration = 1h
+  large = kernel.create_file(List.filled(count + 7, u8(1)))
+  for _ in 0..count {
+    _ = kernel.create_file(".")
+    _ = kernel.inject_failure(0)
+  }
+
+  for index in 0..7 {
+    task = kernel.spawn()
+    kernel.write(task, kernel.map_file(task, large, :shared) + index, "x")
+    start = halt_and_reboot(edit kernel)
+    best = min(best, Clock.monotonic() - start)
+  }
+
+  best
+}
+
+// Returns when the reboot began.
+fn halt_and_reboot(edit kernel: Kernel) -> MonotonicTime {
+  _ = kernel.inject_failure(kernel.allocate_kernel_frame())
+  start = Clock.monotonic()
+  kernel.reboot()
+  check(kernel.free_frames() == kernel.usable_frames(), "a frame outlasted a reboot")
+  start
 }
 
 fn frame_at(kernel: Kernel, task: TaskId, address: Int) -> Frame {
