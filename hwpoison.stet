@@ -67,6 +67,7 @@ pub type Kernel {
     inject_failure,
     inject_silent_failure,
     inject_disk_failure,
+    reboot,
   ] {
     if (old self).is_valid() { @keeps_data(old self) }
   }
@@ -84,12 +85,14 @@ pub type Kernel {
     inject_weakness,
     inject_disk_failure,
     scrub,
+    reboot,
   ] {
     if (old self).is_valid() { @spares_the_whole(old self) }
   }
 
   // A task that catches its signal is never ended, and one that waits for a touch is ended only by
-  // its own. The methods that are left out end a task on request, or make a touch and say whose.
+  // its own. The methods that are left out end a task on request, or make a touch and say whose,
+  // apart from `reboot`, which changes no task's status.
   claim every method except [
     task,
     block,
@@ -104,6 +107,7 @@ pub type Kernel {
     frame_to_read,
     frame_to_write,
     signal_touch,
+    reboot,
   ] { @heeds_policies(old self, toucher: none) }
 
   claim every method except [task, block, set_policy] { @keeps_policies(old self, but: none) }
@@ -162,8 +166,8 @@ pub type Kernel {
   // An address always means the same page.
   claim every method except [task, block] { @page_size() == old @page_size() }
 
-  // A halted machine refuses every call that could change it.
-  claim every pub method {
+  // A halted machine refuses every call that could change it, until it's rebooted.
+  claim every pub method except [reboot] {
     if old @is_halted { fails :halted and identical(self, old self) }
   }
 
