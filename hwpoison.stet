@@ -166,6 +166,11 @@ pub type Kernel {
   // An address always means the same page.
   claim every method except [task, block] { @page_size() == old @page_size() }
 
+  // A halt leaves no task running, and its record stays the last until the reboot.
+  claim every pub method {
+    if (old self).is_valid() and (old self).is_up_or_stopped() { @is_up_or_stopped() }
+  }
+
   // A halted machine refuses every call that could change it, until it's rebooted.
   claim every pub method except [reboot] {
     if old @is_halted { fails :halted and identical(self, old self) }
@@ -222,6 +227,7 @@ Error is Shown {
 pub fn Kernel.new(frame_count: FrameCount, page_size: PageSize = 4096) -> Kernel {
   claim result.is_valid() and result.has_its_own_pages() and result.names_the_stopped()
   claim result.queues_match() and result.unsaved_limit is none and result.moving is none
+  claim result.is_up_or_stopped()
 
   Kernel {
     ram: Ram.new(frame_count, page_size),

@@ -16,6 +16,7 @@ pub type Frames { states: List<State>, free: List<Frame>, pub readonly usable: S
   claim @usable == @states.count(state => state is not :retired)
 
   // The free list holds exactly the free frames.
+  claim @free.size == @states.count(state => state is :free(_))
   claim every at, frame in @free {
     Int(frame) < @states.size and @states[Int(frame)] is :free(position) and position == at
   }
@@ -44,7 +45,11 @@ pub fn Frames.new(count: FrameCount) -> Frames {
 
 pub fn Frames.total(self) -> Size { @states.size }
 
-pub fn Frames.free_count(self) -> Size { @free.size }
+pub fn Frames.free_count(self) -> Size {
+  claim if every frame: Frame { not @is_in_use(frame) } { result == @usable }
+
+  @free.size
+}
 
 pub fn Frames.is_free(self, frame: Frame) -> Bool { @states.get(Int(frame)) is some(:free(_)) }
 

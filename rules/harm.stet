@@ -110,3 +110,12 @@ spec fn Kernel.names_the_stopped(self) -> Bool {
     }
   }
 }
+
+// Whether a halt, if there is one, has stopped every task and has the last record.
+spec fn Kernel.is_up_or_stopped(self) -> Bool {
+  not @is_halted or (@runs_no_task() and @incidents.last() is some(it) and it.decision is :halt)
+}
+
+spec fn Kernel.runs_no_task(self) -> Bool {
+  every task in @tasks { task.status is not :running }
+}
