@@ -91,6 +91,20 @@ weakness or the failure of a clean page can end a task.
 **Counts.** `unsaved_pages` says how many there are. `disk_writes` says how many pages have been saved so
 far, by any means. Creating a file counts for none.
 
+## Rebooting
+A halted machine refuses every call that would change it, with `:halted`, apart from `reboot`. That always
+succeeds, and the machine runs again with nothing in memory. On a running machine it fails with
+`:not_halted`, and changes nothing. A machine may halt and reboot any number of times.
+- **Frames** that were in use are freed, including the kernel's own. A damaged one, such as one that was
+  watched, is retired and gets a record, "found on release".
+- **Files** keep their ids, and their pages are read in again as they're touched. Nothing is written to disk.
+- **Unsaved pages are lost,** in the incident that halted the machine, since the disk has only an older or
+  a bad version of them. As with any lost page, touching one or syncing its file fails with `:data_lost`
+  until it's restored, and a task that touches it is ended or warned, and joins that incident's victims.
+- **Tasks** don't come back. Each keeps its status, and a call that needs it running fails with
+  `:task_ended`. New tasks get new ids.
+- **The records, the limit and `disk_writes`** are kept, and new incidents are numbered on from the old.
+
 ## The calls
 
 | To | Call on a `Kernel` |
@@ -102,6 +116,7 @@ far, by any means. Creating a file counts for none.
 | Pick a frame | `frame_of`, `cached_frame` |
 | Break things | `inject_failure`, `inject_weakness`, `inject_silent_failure`, `inject_disk_failure` |
 | Look for damage | `scrub` |
+| Come back from a halt | `reboot` |
 | See what happened | `incidents`, `incident`, `is_halted`, `is_retired`, `total_frames`, `usable_frames`, `free_frames` |
 
 A `Kernel` is a plain value that uses no ports, so the same calls always give the same results, and a
@@ -113,7 +128,8 @@ machine has a thousand tasks or a million. test/scale.stet measures that. If no 
 visits the users of any page that it evicts, or that a write-back finds lost. Writing a page back and
 evicting it takes about as long, among a hundred unsaved pages or a million, and the two counts take
 constant time. A `sync` goes through all of its file's pages, and an `unmap` through its region or the
-task's page table, whichever is smaller.
+task's page table, whichever is smaller. A `reboot` goes once through the frames and the tasks, and gives
+the tasks' tables back to the host. It took 50 ms with a million tasks and two million frames.
 
 ## What's proved
 These hold after any sequence of calls on a new `Kernel`. rules/ defines the terms that the claims use.
@@ -133,6 +149,8 @@ whether or not the kernel has noticed.
   were already unreadable there.
 - A fork has its parent's bytes and its parent's losses. A new file has the contents that it was
   given, and a new region shows its file, or zeros.
+- A reboot loses just the file pages that were unsaved, and marks them with the halt's incident. No file
+  goes back to an older version of a page.
 - Nothing else changes a byte of a file or of a running task's mapped memory. That includes reloading,
   copying away, evicting, writing back, syncing and scrubbing. So no write-back makes a destroyed frame's
   bytes a file's contents, which also rests on that check.
@@ -165,10 +183,16 @@ whether or not the kernel has noticed.
   `set_unsaved_limit` changes the limit, and `unsaved_pages` is always the real number.
 - A call only fails with `:out_of_memory` if no frame is free and no file has a page in memory.
 
+**A reboot empties the machine, and keeps its history.**
+- It succeeds on a halted machine, which then runs. On any other it fails with `:not_halted`, and changes
+  nothing.
+- Straight after it, every usable frame is free, no file has a page in memory and no task is running.
+- It changes no task's status, no earlier record and nothing on disk, nor `disk_writes` or the limit.
+
 **The rest.**
 - A frame's reverse links are exactly the page table entries that point at it.
-- The machine halts only when a failure has been injected into the kernel's own memory. After that,
-  every call that could change it fails with `:halted` and changes nothing.
+- The machine halts only when a failure has been injected into the kernel's own memory. Until it's
+  rebooted, every other call that could change it fails with `:halted` and changes nothing.
 - A task that's killed or halted is among the victims of the incident that its status names.
 - The policy never chooses to copy or save a destroyed page. It chooses `reload` or `drop` only for a
   clean page, `save` only for an unsaved one, and `watch` only for a task's own memory or the kernel's.
@@ -185,8 +209,9 @@ Each of these would be a panic, as would an index that's out of range.
 - The page that's being moved isn't written back to make room for itself.
 
 ## What's only tested
-Random workloads and faults, on two files and 1 to 40 frames, are run against a plain model that finds
-a page's users by scanning every task (tests/model.tests). That and the rest of tests/ test that:
+Random workloads and faults, on two files and 1 to 40 frames, are run through halts and reboots against a
+plain model that finds a page's users by scanning every task (tests/model.tests). That and the rest of
+tests/ test that:
 - No call panics, even with a bad argument.
 - An access to good data succeeds, unless there's no room or a write-back ends its task.
 - Write-backs take the oldest unsaved page, and only as many as room or the limit calls for.
@@ -198,7 +223,9 @@ a page's users by scanning every task (tests/model.tests). That and the rest of 
 - Every incident has one record, with the right page, finder, count of mappings and victims.
 - A read or a write that fails partway has done all of the pages before that one.
 - The oldest clean page is evicted first, no frame leaks, and only damaged frames are retired.
+- A reboot retires just the damaged frames that were in use, with one record for each.
 
 That recovery doesn't scan other tasks is only tested, by timing it. test/costs.stet checks that it, a
 write-back, the counts and the other common calls are no more than about 20 times slower among 200,000
 other tasks, pages, regions, files or incidents, whether those are still there or have gone.
+test/scale.stet checks the same of a reboot, among a million files, pages of a file and old incidents.
