@@ -137,9 +137,7 @@ These hold after any sequence of calls on a new `Kernel`. rules/ defines the ter
 **No task reads lost data.** A page is lost from the moment that its only sound copy is destroyed,
 whether or not the kernel has noticed.
 - A read that succeeds gives just the bytes that the task has at those addresses, and none of them
-  is lost. That holds across pages, and for memory that should read as zeros. In part it rests on a
-  check on every call, that the frame isn't destroyed. That the kernel recovers first, and so never
-  fails that check, is only tested.
+  is lost. That holds across pages, and for memory that should read as zeros.
 - A write that succeeds reads back. It changes no other byte, and reaches other tasks only through a
   shared mapping. One that fails has written some first part of its bytes, which may be none or all.
   Neither writes to a lost page.
@@ -153,30 +151,38 @@ whether or not the kernel has noticed.
   goes back to an older version of a page.
 - Nothing else changes a byte of a file or of a running task's mapped memory. That includes reloading,
   copying away, evicting, writing back, syncing and scrubbing. So no write-back makes a destroyed frame's
-  bytes a file's contents, which also rests on that check.
+  bytes a file's contents.
+
+These rest in part on a check on every call, that a frame isn't destroyed when it's read or written.
+That the kernel recovers first, and so never fails that check, is only tested.
 
 **A clean page costs no task its life.**
 - A file's page has a sound copy on disk when it's created, and after a sync unless it's lost. It keeps
   that until it's written through a shared mapping, or its disk block is spoiled.
-- Destroying the frame that caches such a page doesn't halt the machine, and ends nobody except by a
-  write-back that finds a destroyed frame. The same goes for a report that a readable frame is weakening,
-  a restore, a disk failure, setting the limit, and a read or a write of pages that all have their data,
-  even if it finds their frames destroyed.
-- Such an access fails with `:data_lost` only if its task was ended, and then names that incident.
+- None of these halts the machine, or ends a task except by a write-back that finds a destroyed frame:
+  - destroying the frame of a page that has such a copy
+  - reporting that a frame is weakening, unless it was already silently destroyed
+  - a restore, a disk failure, or setting the limit
+  - a read or a write that reaches no lost page, even if it finds a clean page's frame destroyed
+- Such a read or write fails with `:data_lost` only if its task was ended, and then names that incident.
 - A write-back ends only tasks that have its frame in their page tables, and only if that's destroyed.
-- Short of a halt, `inject_failure` on any frame but a clean page's ends only tasks that have that frame
-  in their page tables. `exit` ends only the task that it names. Any other call, such as a sync or a
-  scrub, ends only tasks that already map a lost page. That leaves out a disk failure under a destroyed
-  frame, which is itself what loses the page.
-- Short of a halt or its own `exit`, a task that catches the signal is never ended, and one whose policy
-  is `:on_touch` is ended only by a read or a write of its own.
+
+**Who can be ended, short of a halt.**
+- `exit` ends only the task that it names.
+- `inject_failure` on any frame but a clean page's ends only tasks that have that frame in their page
+  tables.
+- Any other call, such as a sync or a scrub, ends only tasks that already map a lost page. This isn't
+  proved of a disk failure on a page whose frame is silently destroyed, since that call loses the page.
+- Apart from its own `exit`, a task that catches the signal is never ended, and one whose policy is
+  `:on_touch` is ended only by a read or a write of its own.
 
 **A retired page stays out of use.**
-- Neither the allocator nor `allocate_kernel_frame` hands out a retired or damaged frame, and no call
-  brings a retired frame back.
+- No retired frame is handed out, to a task, a file or the kernel, and no call brings one back.
 - No page table or file leads to a frame that's free or retired.
 - `usable_frames` is always the number of frames that aren't retired, so each is subtracted just once.
 - Recovering from a destroyed frame retires it.
+- No frame is handed out while it's marked as damaged. It's only tested that a weakening frame gets that
+  mark and is retired in the end, and that a damaged frame keeps its mark once it's freed.
 
 **The limit holds, and memory isn't refused needlessly.**
 - With a limit of n, there are at most n unsaved pages after any call, even one that fails. Only
@@ -194,8 +200,9 @@ whether or not the kernel has noticed.
 - The machine halts only when a failure has been injected into the kernel's own memory. Until it's
   rebooted, every other call that could change it fails with `:halted` and changes nothing.
 - A task that's killed or halted is among the victims of the incident that its status names.
-- The policy never chooses to copy or save a destroyed page. It chooses `reload` or `drop` only for a
-  clean page, `save` only for an unsaved one, and `watch` only for a task's own memory or the kernel's.
+- The table of decisions never says to copy or save a destroyed page. It gives `reload` or `drop` only for
+  a clean page, `save` only for an unsaved one, and `watch` only for a task's own memory or the kernel's.
+  That each record shows the table's decision for its page is only tested.
 
 The proofs are about calls that return or fail. They don't show that a call ends without a panic, or
 that an access which should succeed does. For example, they'd allow a needless `:disk_error`.
