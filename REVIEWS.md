@@ -62,3 +62,56 @@ These follow the documents, or a gap that they name, but could hurt a user.
 README.md said it was proved that no damaged frame is handed out. But in a copy whose `Ram.weaken` leaves
 the frame marked as sound, all 361 claims are still proved. It now says that this part is only tested. It
 also says that the decisions are proved of the table alone, and not of the kernel's use of it.
+
+## 2027-01-09, a second review, at 558ce45
+
+The code hasn't changed since the review above, so its bugs stand. I looked elsewhere, through callers that
+aren't committed:
+- The package as a user gets it, by `stet add` in a new project. README.md's example prints what it shows.
+- 120,000 random runs (13 million calls) on 2 to 13 frames, against a new model in Python. After each call
+  it compared the result, the counts, statuses and page tables, and every field of every record. It also
+  compared the signals taken. None differed, though it caught each of three slips put in a scratch copy.
+- Time with addresses up to 2^40 pages apart, small accesses to 256 MiB pages, 500,000 regions unmapped in
+  four orders, and lookups beside a record of 300,000 victims. None was slow.
+- Host memory over 20 million accesses, in a fleet, and in tasks that outlive their pages. Copies of a
+  kernel don't affect each other.
+
+I found no lost data, no wrong byte and no broken rule among NOTES.md's thirteen.
+
+### Bugs
+1. **A running task keeps host memory for every page that it once had.**
+   - Input: on `Kernel.new(1 << 18)`, a task maps 262,144 pages of its own (1 GiB) and writes a byte to
+     each. It forks 1,000 workers. Each unmaps that region straight after its fork, as for an `exec`, and
+     stays running.
+   - Right: about 1.1 GB, which is what it takes if the workers are spawned, or if they exit. README.md
+     says that a kernel takes memory for "its files, its page tables and the frames that it has used", and
+     the workers' page tables are empty.
+   - Seen: the process peaks at 9.5 GB, or 5.3 GB with 500 workers. So a task with nothing mapped costs
+     8 MB, and at that rate 3,000 wouldn't fit on a 24 GiB host, which I didn't try.
+   - Eviction does it too. On `Kernel.new(1 << 16)`, each new task reads every page of one of two 256 MiB
+     files, in turn, which evicts all of the last task's pages. Two tasks take 0.8 GB, and 400 take 1.8 GB.
+2. **A page can stay lost after a `restore` that succeeds.** This is minor, and probably the words.
+   - Input: a task writes a one-page file. Halt and reboot. A new task maps the file `:private`, and restores
+     the page. Then sync the file, and have another new task map it and read it.
+   - Right: both succeed. README.md says that a page fails "until a task calls `restore` on it", and a sync
+     "until it's restored". Only the comment on `restore` says that mending a file needs a shared mapping.
+   - Seen: the restore succeeds and reads back, the sync fails with `:data_lost`, and the reader is ended.
+
+### For the owner to decide
+- **A task can be ended in making room for a copy that it no longer needs.** On 3 frames, P (`:immediate`)
+  writes a page of its own, and forks C. C and then P each write a one-page file, and both of those frames
+  fail silently. P writes its own page again. The first write-back ends C, so P could now write in place,
+  but a second write-back ends P. NOTES.md allows it, as this isn't one of its two cases of stopping. The
+  ticket just says that the kernel "stops making room once nobody needs it".
+- **Reloading a page that no task maps can end a task.** On 2 frames, one caches a clean page whose only
+  reader has exited. The other has an `:immediate` task's unsaved page, and fails silently. `inject_failure`
+  on the first ends that task by a write-back, and then drops the clean page anyway. The owner accepted
+  such losses for reloads, but here nobody was using the page.
+- **A scrub can leave a page in a weakening frame, with a frame free.** On 3 frames, A's own page is watched
+  in frame 0, and B (`:immediate`) has the other two, one of which fails silently. The scrub says `watch`
+  again, and then ends B, which frees a frame. A's page stays at risk until another scrub or report.
+
+### More on the earlier review's bugs
+Its first bug also shows when the failed frames are the next to be handed out, and when they fail silently.
+On `Kernel.new(1 << 22)`, write a page, fail frames 1 to 500,000 in either way, and write a second page. The
+process peaks at 2.1 GB. With reported failures and no second write, it's 0.1 GB.
