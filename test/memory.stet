@@ -1,0 +1,59 @@
+// Checks how much host memory the package takes at full size. Each case runs in a process of its
+// own, since a process's peak never comes down.
+import exec
+import hwpoison { Frame, Kernel }
+import unix { Process }
+
+table Case        | most_megabytes: Int {
+  dead_module     | 1100
+  silent_failures | 300
+  huge_pages      | 100
+}
+
+data Wrong { what: Text }
+
+fn check(holds: Bool, what: Str) {
+  if not holds { fail Wrong { what } }
+}
+
+fn main() {
+  if Env.args() is [argument] {
+    return measure(Case.all[argument.to_int() else panic("the argument is a case's number")])
+  }
+
+  for case in Case.all {
+    Console.print(exec.output("/proc/self/exe {Int(case)}").trim())
+  }
+}
+
+fn measure(case: Case) {
+  match case {
+    :dead_module => write_around(Kernel.new(1 << 26), (edit kernel) => {
+      for number in (1 << 26) - (1 << 21)..1 << 26 { _ = kernel.inject_failure(Frame(u32(number))) }
+      check(kernel.usable_frames() == 65_011_712, "usable memory is off")
+    })
+    :silent_failures => write_around(Kernel.new(1 << 22), (edit kernel) => {
+      for number in 1..=500_000 { kernel.inject_silent_failure(Frame(u32(number))) }
+    })
+    :huge_pages => write_around(Kernel.new(1 << 17, page_size: 1 << 21), (edit kernel) => {
+      for number in 131..=131_000 by 131 { _ = kernel.inject_failure(Frame(u32(number))) }
+    })
+  }
+
+  :ok(_, _, peak) = Process.resource_usage() else panic("the host doesn't give a process's peak")
+  summary = "{case.name} takes {peak / 1_000_000} MB, of the {case.most_megabytes} that it may"
+  check(peak < case.most_megabytes * 1_000_000, summary)
+  Console.print(summary)
+}
+
+// A task writes one page before some unused frames fail, and another afterward.
+fn write_around(take start: Kernel, damage: fn(edit Kernel) fails hwpoison.Error | Wrong) {
+  var kernel = start
+  task = kernel.spawn()
+  first = kernel.map_anonymous(task, 2)
+  second = first + kernel.page_size()
+  kernel.write(task, first, "one")
+  damage(edit kernel)
+  kernel.write(task, second, "two")
+  check(kernel.read(task, first, 3) == "one" and kernel.read(task, second, 3) == "two", "bad data")
+}
