@@ -4,6 +4,7 @@
 pub type PageSize = Int where 1 <= it <= 1 << 30
 
 pub type Pages { bytes: List<u8>, pub readonly page_size: PageSize }
+  claim @bytes.size % @page_size == 0
 
 // The contents are padded with zeros to a whole number of pages.
 pub fn Pages.new(contents: [u8], page_size: PageSize) -> Pages {
@@ -21,10 +22,12 @@ pub fn Pages.new(contents: [u8], page_size: PageSize) -> Pages {
 
 pub fn Pages.count(self) -> Size { @bytes.size / @page_size }
 
-pub fn Pages.grow_to(edit self, count: Int) {
-  claim only_changed(old self, self, -1)
+// Adds a page of zeros at the end.
+pub fn Pages.add_page(edit self) {
+  claim only_changed(old self, self, -1) and @count() == old @count() + 1
+  claim every offset: Int { @byte(old @count(), offset) == 0 }
 
-  @bytes.grow_to(count * @page_size, 0)
+  @bytes.grow_by(@page_size, 0)
 }
 
 pub fn Pages.page(self, index: Int) -> [u8] {
@@ -68,7 +71,7 @@ pub fn Pages.copy_page(edit self, from: Int, to: Int) {
 pub spec fn Pages.byte(self, index: Int, offset: Int) -> u8 {
   opaque
 
-  claim 0 <= offset < @page_size or result == 0
+  claim (index >= 0 and 0 <= offset < @page_size) or result == 0
 
   if index >= 0 and 0 <= offset < @page_size {
     @bytes.get(index * @page_size + offset) else 0

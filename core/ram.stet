@@ -5,33 +5,53 @@ import ./pages { PageSize, Pages }
 // A weak frame still reads correctly, but needs correcting. A broken one has lost its contents.
 pub type Health = sound | weak | broken
 
-// `cells` only reaches as far as the highest frame that has been used, so a machine can be far
-// larger than its host. Every method that reads or writes them refuses a broken frame.
-pub type Ram { cells: Pages, health: List<Health> }
+// A frame gets a page of `cells` when it's first written, so a machine can be far larger than its
+// host. Every method that reads or writes them refuses a broken frame.
+pub type Ram {
+  cells: Pages,
+  // For each frame, one more than its index in `cells`, or 0 if it has none. Zeros that are never
+  // changed take no host memory.
+  slots: List<u32>,
+  health: List<Health>,
+}
+  claim are_apart(@slots, @cells.count())
 
 pub fn Ram.new(count: FrameCount, page_size: PageSize) -> Ram {
-  Ram { cells: Pages.new([], page_size), health: List.filled(count, Health.sound) }
+  Ram {
+    cells: Pages.new([], page_size),
+    slots: List.filled(count, u32(0)),
+    health: List.filled(count, Health.sound),
+  }
 }
 
 pub fn Ram.page_size(self) -> PageSize { @cells.page_size }
 
-// Has to be called before a frame's bytes are first used.
-pub fn Ram.provide(edit self, frame: Frame) {
-  claim only_changed(old self, self, none)
+// This is -1 for a frame that has never been written.
+fn Ram.index_of(self, frame: Frame) -> Int { Int(@slots[Int(frame)]) - 1 }
 
-  @cells.grow_to(Int(frame) + 1)
+// Returns a frame's index in `cells`, after giving it a page there if it had none.
+fn Ram.provide(edit self, frame: Frame) -> Int {
+  claim result >= 0 and result == @index_of(frame) and only_changed(old self, self, none)
+
+  if @index_of(frame) < 0 {
+    @cells.add_page()
+    @slots[Int(frame)] = u32(@cells.count())
+  }
+
+  @index_of(frame)
 }
 
 pub fn Ram.health_of(self, frame: Frame) -> Health { @health[Int(frame)] }
 
 pub fn Ram.is_broken(self, frame: Frame) -> Bool { @health_of(frame) is :broken }
 
+// The frame has to have been written.
 pub fn Ram.page(self, frame: Frame) -> [u8] {
   require not @is_broken(frame)
   claim result.size == @page_size()
   claim every offset in 0..result.size { @byte(frame, offset) == result[offset] }
 
-  @cells.page(Int(frame))
+  @cells.page(@index_of(frame))
 }
 
 pub fn Ram.write(edit self, frame: Frame, start: Int, bytes: [u8]) {
@@ -41,14 +61,16 @@ pub fn Ram.write(edit self, frame: Frame, start: Int, bytes: [u8]) {
     @byte(frame, offset) == (bytes.get(offset - start) else (old self).byte(frame, offset))
   }
 
-  @cells.write(Int(frame), start, bytes)
+  index = @provide(frame)
+  @cells.write(index, start, bytes)
 }
 
 pub fn Ram.clear(edit self, frame: Frame) {
   require not @is_broken(frame)
   claim only_changed(old self, self, frame) and every offset: Int { @byte(frame, offset) == 0 }
 
-  @cells.fill(Int(frame), 0)
+  index = @provide(frame)
+  @cells.fill(index, 0)
 }
 
 pub fn Ram.copy_page(edit self, from: Frame, to: Frame) {
@@ -56,7 +78,8 @@ pub fn Ram.copy_page(edit self, from: Frame, to: Frame) {
   claim only_changed(old self, self, to)
   claim every offset: Int { @byte(to, offset) == (old self).byte(from, offset) }
 
-  @cells.copy_page(Int(from), Int(to))
+  index = @provide(to)
+  @cells.copy_page(@index_of(from), index)
 }
 
 pub fn Ram.weaken(edit self, frame: Frame) {
@@ -71,7 +94,7 @@ pub fn Ram.destroy(edit self, frame: Frame) {
   claim @is_broken(frame) and only_changed(old self, self, frame)
 
   if @is_broken(frame) { return }
-  if Int(frame) < @cells.count() { @cells.invert(Int(frame)) }
+  if @index_of(frame) >= 0 { @cells.invert(@index_of(frame)) }
   @health[Int(frame)] = :broken
 }
 
@@ -79,7 +102,17 @@ pub spec fn Ram.is_sound(self, frame: Frame) -> Bool { @health.get(Int(frame)) i
 
 // This is none for each byte of a broken frame.
 pub spec fn Ram.byte(self, frame: Frame, offset: Int) -> u8? {
-  if @health.get(Int(frame)) is some(:broken) { none } else { @cells.byte(Int(frame), offset) }
+  if @health.get(Int(frame)) is some(:broken) { return none }
+  @cells.byte(Int(@slots.get(Int(frame)) else 0) - 1, offset)
+}
+
+// Whether each slot is one of `count` pages, and no two frames share one.
+spec fn are_apart(slots: [u32], count: Int) -> Bool {
+  opaque
+
+  every at, slot in slots {
+    slot <= count and every other, it in slots { slot == 0 or other == at or it != slot }
+  }
 }
 
 pub spec fn only_changed(before: Ram, after: Ram, frame: Frame?) -> Bool {

@@ -1,6 +1,6 @@
 test "a weak frame can still be copied" {
   var ram = Ram.new(3, 4)
-  ram.provide(2)
+  ram.clear(0)
   ram.write(1, 0, "data")
   ram.weaken(1)
   ram.copy_page(1, 2)
@@ -10,7 +10,7 @@ test "a weak frame can still be copied" {
 
 test "a destroyed frame loses its bytes for good, and its neighbors keep theirs" {
   var ram = Ram.new(3, 1)
-  ram.provide(2)
+  for frame in [Frame(0), Frame(1), Frame(2)] { ram.clear(frame) }
   ram.destroy(1)
   ram.destroy(1)
   ram.weaken(1)

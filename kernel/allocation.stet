@@ -133,7 +133,6 @@ fn Kernel.take_frame(edit self, owner: Owner) -> Frame? {
 
     match @frames.allocate() {
       some(frame) if @ram.health_of(frame) is :sound => {
-        @ram.provide(frame)
         @owners[Int(frame)] = owner
         return frame
       }

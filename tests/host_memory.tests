@@ -1,4 +1,4 @@
-// Whatever a kernel has been through, its host memory follows what it holds. test/memory.stet
+// Whatever a kernel has been through, its host memory follows what it holds. test/memory.sh
 // measures whole processes, at full size.
 import hwpoison { FilePage, Frame, Kernel, Sharing }
 import random

@@ -1,6 +1,4 @@
-// Checks how much host memory the package takes at full size. Each case runs in a process of its
-// own, since a process's peak never comes down.
-import exec
+// Checks how much host memory the named case takes, at full size. With no name, it lists them.
 import hwpoison { Frame, Kernel }
 import unix { Process }
 
@@ -17,12 +15,9 @@ fn check(holds: Bool, what: Str) {
 }
 
 fn main() {
-  if Env.args() is [argument] {
-    return measure(Case.all[argument.to_int() else panic("the argument is a case's number")])
-  }
-
-  for case in Case.all {
-    Console.print(exec.output("/proc/self/exe {Int(case)}").trim())
+  match Env.args() {
+    [name] => measure(Case.from_name(name) else fail Wrong { what: "there's no such case" })
+    else => for case in Case.all { Console.print(case.name) }
   }
 }
 
