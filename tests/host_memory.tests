@@ -1,15 +1,15 @@
 // Whatever a kernel has been through, its host memory follows what it holds. test/memory.sh
 // measures whole processes, at full size.
-import hwpoison { FilePage, Frame, Kernel, Sharing }
+import hwpoison { FilePage, Frame, Kernel, Policy, Sharing }
 import random
 import sim
-import ./helpers { warned_on_touch }
+import ./helpers { dies_at_once, frame_at, warned_on_touch }
 
 // A copy asks the host for as much as the original holds, including its maps' spare room.
-fn host_bytes(kernel: Kernel) -> Int {
-  var copies = List<Kernel>()
+fn host_bytes<T: Copy + Owned>(value: T) -> Int {
+  var copies = List<T>()
   copies.reserve(1)
-  sim.bytes_allocated(() => copies.push(copy kernel))
+  sim.bytes_allocated(() => copies.push(copy value))
 }
 
 test "just the frames that have held data take a page of host memory" (seed: u32) {
@@ -51,4 +51,57 @@ test "just the frames that have held data take a page of host memory" (seed: u32
     if not kernel.is_halted { _ = kernel.inject_failure(kernel.allocate_kernel_frame()) }
     kernel.reboot()
   }
+}
+
+// The ways that a page can leave a task's page table.
+type Departure = unmapped | exited | evicted | lost | killed
+
+test "pages that have gone take no host memory, however they went" (seed: u32) {
+  departure = each(Departure.all)
+  frame_count = 500
+  var kernel = Kernel.new(frame_count, page_size: 1), rng = random.new(seed)
+
+  // The tasks share a page that stays, and regions of a drawn size that fill the rest of memory.
+  parent = kernel.spawn(if departure is :killed { dies_at_once } else { Policy {} })
+  heap = kernel.map_anonymous(parent, 1)
+  kernel.write(parent, heap, "x")
+  bytes = rng.bytes([1, 10, frame_count - 1][rng.below(3)])
+  var regions = List<Int>()
+  for _ in 0..(frame_count - 1) / bytes.size {
+    address = kernel.map_file(parent, kernel.create_file(bytes), :shared)
+    kernel.write(parent, address, bytes)
+    regions.push(address)
+  }
+
+  rng.shuffle(edit regions)
+  alone = host_bytes(kernel)
+  tasks = [parent] + List.filled_by(10 + rng.below(10), _ => kernel.fork(parent))
+  kernel.set_policy(parent, Policy {})
+  match departure {
+    :unmapped => for task in tasks {
+      for address in regions { kernel.unmap(task, address) }
+    }
+    :exited => for task in tasks[1..] { kernel.exit(task) }
+    :evicted => for _ in 1..frame_count { _ = kernel.allocate_kernel_frame() }
+    :lost | :killed => for address in regions {
+      for at in 0..bytes.size {
+        _ = kernel.inject_failure(frame_at(kernel, parent, address + at))
+      }
+    }
+  }
+
+  // Recovery and making room only visit a page's own users, so the rest is left to an access.
+  if departure is :evicted | :lost | :killed {
+    if rng.chance(0.5) {
+      expect kernel.read(parent, heap, 1) == "x"
+    } else {
+      kernel.write(parent, heap, [])
+    }
+  }
+
+  // Records are kept for good, and a task that's running still has its regions.
+  running = tasks.count(task => kernel.status(task) is :running)
+  regions_left = if departure is :unmapped { 0 } else { running * regions.size }
+  extra = host_bytes(kernel) - host_bytes(kernel.incidents) - alone
+  expect extra < 2000 * tasks.size + 100 * regions_left
 }
