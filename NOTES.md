@@ -29,6 +29,8 @@
     pages, files or tasks.
 12. Straight after a reboot, every usable frame is free, and no task is running.
 13. Until it's rebooted, a halted machine refuses every other call that would change it.
+14. Host memory follows the frames that have held data and the pages that tasks have now, however many
+    frames have failed or pages have gone.
 
 ## Other rules
 - A warning is a signal that a task catches and outlives. A task that doesn't catch it is ended.

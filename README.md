@@ -120,8 +120,13 @@ succeeds, and the machine runs again with nothing in memory. On a running machin
 | See what happened | `incidents`, `incident`, `is_halted`, `is_retired`, `total_frames`, `usable_frames`, `free_frames` |
 
 A `Kernel` is a plain value that uses no ports, so the same calls always give the same results, and a
-fleet is a list of them. It takes host memory for its files, its page tables and the frames that have
-held a task's or a file's data, plus about 45 bytes for every frame. Incidents and the statuses of ended tasks are kept for good.
+fleet is a list of them. It takes host memory for its files, the pages that its tasks have now and the
+frames that have held a task's or a file's data, plus about 45 bytes for every frame. Incidents and the
+statuses of ended tasks are kept for good.
+
+Once most of a task's pages have gone, its page table shrinks. Once most of the machine's reverse links
+have, the next read, write, unmap or exit that succeeds gives their room back. Those calls then take
+longer, by a constant time for each page that has gone.
 
 An incident on a page with one user takes 0.1 to 0.2 µs, plus the time to copy the page, whether the
 machine has a thousand tasks or a million. test/scale.stet measures that. If no frame is free, it also

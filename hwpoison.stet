@@ -186,6 +186,10 @@ type Owner = nobody | kernel | anonymous | file(FilePage)
 
 type User { task: TaskId, page: Int }
 
+fn no_users(frame_count: Size) -> Chains<User> {
+  Chains<User>.new(frame_count, User { task: 0, page: 0 })
+}
+
 pub type Error =
   // The task touched a lost page, or was ended for one that its call found.
   | data_lost(IncidentId)
@@ -233,7 +237,7 @@ pub fn Kernel.new(frame_count: FrameCount, page_size: PageSize = 4096) -> Kernel
     ram: Ram.new(frame_count, page_size),
     frames: Frames.new(frame_count),
     owners: List.filled(frame_count, Owner.nobody),
-    users: Chains<User>.new(frame_count, User { task: 0, page: 0 }),
+    users: no_users(frame_count),
     evictable: Chains<FilePage>.new(1, FilePage { file: 0, index: 0 }),
     unsaved: Chains<FilePage>.new(1, FilePage { file: 0, index: 0 }),
   }

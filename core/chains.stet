@@ -12,6 +12,7 @@ pub type Chains<T: Plain> {
   heads: List<u32>,
   nodes: List<Node<T>>,
   vacant: u32,
+  pub readonly item_count: Size = 0,
   tags: ProofOnly<List<Tag>>,  // One for each node, for the claims.
 }
 
@@ -26,6 +27,10 @@ pub fn Chains.new(count: Size, filler: T) -> Chains<T> {
     tags: proof_only([untagged()]),
   }
 }
+
+// The nodes of removed items are used again, but the pool never shrinks, since that would change
+// the links.
+pub fn Chains.vacant_count(self) -> Int { @nodes.size - 1 - @item_count }
 
 pub fn Chains.is_empty(self, chain: Int) -> Bool {
   claim if @is_valid() and result {
@@ -61,6 +66,7 @@ pub fn Chains.push(edit self, chain: Int, item: T) -> Link {
       and only_changed(old self, self, result)
   }
 
+  @item_count += 1
   var at = @vacant
   if at == 0 {
     at = u32(@nodes.size)
@@ -105,6 +111,7 @@ pub fn Chains.remove(edit self, chain: Int, link: Link) {
 
   @nodes[at].next = @vacant
   @vacant = at
+  @item_count -= 1
 }
 
 pub fn Chains.pop(edit self, chain: Int) -> T? {

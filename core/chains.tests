@@ -15,6 +15,7 @@ test "each chain behaves like a list" (steps: List<Step>) {
       }
     }
 
+    expect chains.item_count == model.sum(items => items.size)
     for chain, items in model {
       expect chains.second(chain) == items.get(1).map(it => it.0)
       expect items.all(((_, link)) => chains.is_alone(link) == (items.size == 1))
@@ -30,5 +31,5 @@ test "each chain behaves like a list" (steps: List<Step>) {
 test "a steady turnover needs no more nodes" {
   var chains = Chains<Int>.new(1, -1)
   for item in 0..1000 { chains.remove(0, chains.push(0, item)) }
-  expect chains.nodes.size == 2
+  expect chains.nodes.size == 2 and chains.vacant_count() == 1
 }

@@ -26,6 +26,9 @@ pub fn Ram.new(count: FrameCount, page_size: PageSize) -> Ram {
 
 pub fn Ram.page_size(self) -> PageSize { @cells.page_size }
 
+// How many frames have ever been written.
+pub fn Ram.written_count(self) -> Size { @cells.count() }
+
 // This is -1 for a frame that has never been written.
 fn Ram.index_of(self, frame: Frame) -> Int { Int(@slots[Int(frame)]) - 1 }
 

@@ -3,7 +3,7 @@
 import hwpoison { FilePage, Frame, Kernel, Policy, Sharing }
 import random
 import sim
-import ./helpers { dies_at_once, frame_at, warned_on_touch }
+import ./helpers { dies_at_once, frame_at, task_with_data, warned_on_touch }
 
 // A copy asks the host for as much as the original holds, including its maps' spare room.
 fn host_bytes<T: Copy + Owned>(value: T) -> Int {
@@ -58,7 +58,7 @@ type Departure = unmapped | exited | evicted | lost | killed
 
 test "pages that have gone take no host memory, however they went" (seed: u32) {
   departure = each(Departure.all)
-  frame_count = 500
+  frame_count = 200
   var kernel = Kernel.new(frame_count, page_size: 1), rng = random.new(seed)
 
   // The tasks share a page that stays, and regions of a drawn size that fill the rest of memory.
@@ -75,7 +75,7 @@ test "pages that have gone take no host memory, however they went" (seed: u32) {
 
   rng.shuffle(edit regions)
   alone = host_bytes(kernel)
-  tasks = [parent] + List.filled_by(10 + rng.below(10), _ => kernel.fork(parent))
+  tasks = [parent] + List.filled_by(50 + rng.below(20), _ => kernel.fork(parent))
   kernel.set_policy(parent, Policy {})
   match departure {
     :unmapped => for task in tasks {
@@ -102,6 +102,18 @@ test "pages that have gone take no host memory, however they went" (seed: u32) {
   // Records are kept for good, and a task that's running still has its regions.
   running = tasks.count(task => kernel.status(task) is :running)
   regions_left = if departure is :unmapped { 0 } else { running * regions.size }
+  pages_left = if departure is :exited { frame_count } else { running }
   extra = host_bytes(kernel) - host_bytes(kernel.incidents) - alone
-  expect extra < 2000 * tasks.size + 100 * regions_left
+  expect extra < 1000 * tasks.size + 100 * regions_left + 200 * (frame_count + pages_left)
+}
+
+test "a page's users keep their order when the room of old links is given back" {
+  var kernel = Kernel.new(1)
+  (parent, heap) = task_with_data(edit kernel)
+  forks = List.filled_by(100, _ => kernel.fork(parent))
+  for at, fork in forks {
+    if at % 40 != 0 { kernel.exit(fork) }
+  }
+
+  expect kernel.inject_failure(frame_at(kernel, parent, heap)).victims.keys() == [0, 1, 41, 81]
 }
