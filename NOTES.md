@@ -1,14 +1,7 @@
 # Notes
 
 ## Open questions about the spec
-- **What becomes of a page that's unsaved when the machine halts?** The ticket reads files' pages in
-  again after a reboot, and writes nothing to disk. But the disk has only an older version of such a
-  page, or a bad one, and rule 1 forbids serving that. So the page is lost until it's restored. The
-  alternative is to go back silently to the last saved version, as a real server does, which needs an
-  exception to rule 1.
-- **Which incident is that loss part of?** The halt's, so the reboot adds no record for it, and a later
-  task that touches the page joins the halt's victims. The alternative is a record for each page, which
-  would also say which pages were lost.
+None.
 
 ## Rules that must always hold
 1. No task ever reads lost data as though it were good, whether from the damaged page, from a copy
@@ -31,6 +24,8 @@
 13. Until it's rebooted, a halted machine refuses every other call that would change it.
 14. Host memory follows the frames that have held data and the pages that tasks have now, however many
     frames have failed or pages have gone.
+15. On a running machine, `lost_pages` lists exactly the pages that `restore`, through a shared mapping,
+    would accept as lost.
 
 ## Other rules
 - A warning is a signal that a task catches and outlives. A task that doesn't catch it is ended.
@@ -53,6 +48,8 @@
   has found it.
 - A page's users are the tasks that have it in their page tables. A task that maps a file's page but
   hasn't touched it, or hasn't since it was evicted, hears of its loss on a touch, whatever its policy.
+- A page that's unsaved at a halt is lost until it's restored. That loss is part of the halt's incident,
+  so the reboot adds no record for it.
 - A halt is the one incident that visits every task: its record lists every running task.
 - A reboot frees frames in the order of their numbers, so its records are in that order too. It doesn't
   look for damage in a frame that was already free.
