@@ -57,11 +57,17 @@ When data is lost, each user's `Policy` says what happens to it:
 | `timing: :immediate` | `ended` at once | `warned` at once, through `take_signals` |
 | `timing: :on_touch` | `deferred`, and `ended` if it touches the page (the default) | `deferred`, and `warned` if it touches the page |
 
-Every read or write of a lost page fails with `:data_lost`, until a task calls `restore` on it.
+Every read or write of a lost page fails with `:data_lost`, until a task calls `restore` on it. Only a
+restore through a shared mapping mends a file. Anywhere else, it gives just that task a page of its own.
 If it was lost to a bad disk block while it wasn't in memory, the failure is `:disk_error`, and there's
 no signal, nor any failure from `sync`. `restore` fails with `:not_lost` for silent damage that nothing
 has found yet. A task that catches immediate signals, and finds such damage by its own touch, gets both
 `:data_lost` and a queued signal.
+
+`lost_pages` lists the numbers of a file's pages that are known to be lost, lowest first, whether to a
+destroyed frame, a reboot or a bad disk block. Those are the pages to restore. It changes nothing, so it
+doesn't find silent damage, and it fails only with `:no_such_file`. It answers on a halted machine too,
+where unsaved pages aren't listed until the reboot loses them.
 
 ## Writing pages back
 A file's page is *unsaved* if it's in memory, and is changed or has a bad copy on disk. Its age counts
@@ -101,6 +107,7 @@ succeeds, and the machine runs again with nothing in memory. On a running machin
 - **Unsaved pages are lost,** in the incident that halted the machine, since the disk has only an older or
   a bad version of them. As with any lost page, touching one or syncing its file fails with `:data_lost`
   until it's restored, and a task that touches it is ended or warned, and joins that incident's victims.
+  `lost_pages` says which they are.
 - **Tasks** don't come back. Each keeps its status, and a call that needs it running fails with
   `:task_ended`. New tasks get new ids.
 - **The records, the limit and `disk_writes`** are kept, and new incidents are numbered on from the old.
@@ -111,7 +118,7 @@ succeeds, and the machine runs again with nothing in memory. On a running machin
 |-|-|
 | Run tasks | `spawn`, `fork`, `exit`, `status`, `set_policy`, `take_signals` |
 | Use memory | `map_anonymous`, `map_file`, `unmap`, `read`, `read_into`, `write`, `restore` |
-| Keep files | `create_file`, `sync`, `set_unsaved_limit`, `unsaved_pages`, `disk_writes` |
+| Keep files | `create_file`, `sync`, `lost_pages`, `set_unsaved_limit`, `unsaved_pages`, `disk_writes` |
 | Give the kernel memory of its own | `allocate_kernel_frame`, `free_kernel_frame` |
 | Pick a frame | `frame_of`, `cached_frame` |
 | Break things | `inject_failure`, `inject_weakness`, `inject_silent_failure`, `inject_disk_failure` |
@@ -132,9 +139,9 @@ An incident on a page with one user takes 0.1 to 0.2 µs, plus the time to copy 
 machine has a thousand tasks or a million. test/scale.stet measures that. If no frame is free, it also
 visits the users of any page that it evicts, or that a write-back finds lost. Writing a page back and
 evicting it takes about as long, among a hundred unsaved pages or a million, and the two counts take
-constant time. A `sync` goes through all of its file's pages, and an `unmap` through its region or the
-task's page table, whichever is smaller. A `reboot` goes once through the frames and the tasks, and gives
-the tasks' tables back to the host. It took 50 ms with a million tasks and two million frames.
+constant time. A `sync` or `lost_pages` goes through all of its file's pages, and an `unmap` through its
+region or the task's page table, whichever is smaller. A `reboot` goes once through the frames and the
+tasks, and gives the tasks' tables back to the host. It took 50 ms with a million tasks and two million frames.
 
 ## What's proved
 These hold after any sequence of calls on a new `Kernel`. rules/ defines the terms that the claims use.

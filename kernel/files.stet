@@ -84,6 +84,26 @@ pub fn Kernel.sync(edit self, file: FileId) fails Error {
   if first_loss is some(id) { fail Error.data_lost(id) }
 }
 
+// Returns the numbers of a file's pages that are known to be lost, lowest first, for `restore` to
+// mend. It doesn't look for silent damage. A halted machine answers too, and its unsaved pages
+// aren't lost until it's rebooted.
+pub fn Kernel.lost_pages(self, file: FileId) -> List<Int> fails Error {
+  claim if 0 <= Int(file) < @files.size { succeeds } else { fails :no_such_file }
+  claim if succeeds {
+    (every at in 1..result.size { result[at - 1] < result[at] }) and every index: Int {
+      result.has(index) == @is_known_lost(FilePage { file, index })
+    }
+  }
+
+  blocks = (@files.get(Int(file)) else fail Error.no_such_file).blocks
+  var lost = List<Int>()
+  for index, block in blocks {
+    if block is :lost(_) | :unreadable { lost.push(index) }
+  }
+
+  lost
+}
+
 // Spoils a page's copy on disk, until it's next written. The kernel learns of it at once.
 pub fn Kernel.inject_disk_failure(edit self, page: FilePage) fails Error {
   claim if succeeds and (old self).is_valid() { @has_spoiled(old self, page) }

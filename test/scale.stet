@@ -21,6 +21,7 @@ fn main() {
   few = write_through(100)
   check(write_through(1_000_000) < few * 20, "making room paid for the machine's other pages")
   reboot_a_full_server(1_000_000)
+  mend_after_a_reboot(1_000_000)
   bare = reboot_after(0)
   check(reboot_after(1_000_000) < (bare + 10us) * 20, "a reboot paid for files or old incidents")
 }
@@ -172,6 +173,26 @@ fn reboot_a_full_server(task_count: Size) {
     kernel.unsaved_pages() == 0 and kernel.disk_writes() == 0,
     "a page is unsaved, or was saved",
   )
+}
+
+// Every other page of a large file is unsaved at a halt.
+fn mend_after_a_reboot(page_count: Size) {
+  var kernel = Kernel.new(page_count, page_size: 1)
+  file = kernel.create_file(List.filled(page_count, u8(1)))
+  writer = kernel.spawn()
+  address = kernel.map_file(writer, file, :shared)
+  for index in 0..page_count by 2 { kernel.write(writer, address + index, "x") }
+  _ = halt_and_reboot(edit kernel)
+
+  start = Clock.monotonic()
+  lost = kernel.lost_pages(file)
+  report("page in listing the losses among {page_count.with_commas()}", start, page_count)
+  check(lost == List.filled_by(page_count / 2, at => 2 * at), "the wrong pages are listed")
+
+  mender = kernel.spawn()
+  view = kernel.map_file(mender, file, :shared)
+  for index in lost { kernel.restore(mender, view + index, "x") }
+  kernel.sync(file)
 }
 
 // A small machine has about this many files, pages in one more file, and old incidents. Returns how

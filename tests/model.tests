@@ -348,13 +348,16 @@ fn World.write_across(edit self, task: Int, from: Int) {
   @kernel = twin
 }
 
-fn World.restore(edit self, task: Int, at: Int) {
-  is_known_lost = match @data(task, at) {
+fn World.is_known_lost(self, data: Data) -> Bool {
+  match data {
     :good(_) => false
     :destroyed(frame) => @retired.has(frame)
     :unreadable => true
   }
+}
 
+fn World.restore(edit self, task: Int, at: Int) {
+  is_known_lost = @is_known_lost(@data(task, at))
   bytes = [u8(@rng.below(256)), u8(@rng.below(256))]
   var failure: Error? = none
   @kernel.restore(TaskId(task), @tasks[task].pages[at].address, bytes) catch error {
@@ -636,6 +639,10 @@ fn World.check_records(edit self) {
   for number, task in @tasks { expect @kernel.status(TaskId(number)) == task.status }
   expect @kernel.usable_frames() == @frame_count - @retired.size
   expect counts(@kernel) == (@unsaved.size, @disk_writes)
+  for file in @files {
+    lost = @blocks.filter(block => block.page.file == file and @is_known_lost(block.data))
+    expect @kernel.lost_pages(file) == lost.map(block => block.page.index)
+  }
 }
 
 // Each frame is free, in use or retired, and only one of those.
