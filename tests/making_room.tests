@@ -126,6 +126,43 @@ test "a task can write its page if making room for a copy ends the fork that sha
   expect kernel.free_frames() == frame_count - 2
 }
 
+test "no more room is made once a write-back leaves a task alone with the page that it was to copy" {
+  var kernel = Kernel.new(3)
+  (parent, heap) = task_with_data(edit kernel, dies_at_once)
+  child = kernel.fork(parent)
+  own = frame_at(kernel, parent, heap)
+  is_parents_destroyed = each(true, false)
+  files = [kernel.create_file("child's"), kernel.create_file("parent's")]
+  for at, task in [child, parent] {
+    address = kernel.map_file(task, files[at], :shared)
+    kernel.write(task, address, "x")
+    if task == child or is_parents_destroyed {
+      kernel.inject_silent_failure(frame_at(kernel, task, address))
+    }
+  }
+
+  kernel.write(parent, heap, "b")
+  expect kernel.read(parent, heap, 4) == "bata" and kernel.frame_of(parent, heap) == own
+  expect kernel.status(parent) == :running and kernel.status(child) == :killed(0)
+  expect kernel.incidents.size == 1
+  expect counts(kernel) == (1, 0) and cached_pages(kernel, files[1], 1) == [0]
+}
+
+test "a task that's left alone with its page writes it where it is, though a frame has come free" {
+  var kernel = Kernel.new(3)
+  (parent, heap) = task_with_data(edit kernel, dies_at_once)
+  child = kernel.fork(parent)
+  own = frame_at(kernel, parent, heap)
+  kernel.write(child, kernel.map_anonymous(child, 1), "x")
+  address = kernel.map_file(child, kernel.create_file("child's"), :shared)
+  kernel.write(child, address, "x")
+  kernel.inject_silent_failure(frame_at(kernel, child, address))
+
+  kernel.write(parent, heap, "b")
+  expect kernel.read(parent, heap, 4) == "bata" and kernel.frame_of(parent, heap) == own
+  expect kernel.free_frames() == 1
+}
+
 test "a server that never syncs can use a file that's larger than its memory" {
   var kernel = Kernel.new(256), rng = random.new(1)
   var contents = List.filled(4096 * 4096, u8(0))
