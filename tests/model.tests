@@ -5,7 +5,7 @@
 import hwpoison { Error, FileId, FilePage, Frame, Harm, Incident, Kernel, Policy, Sharing }
 import hwpoison { Contents, Discovery, IncidentId, Signal, Status, TaskId }
 import random
-import ./helpers { counts }
+import ./helpers { counts, dies_at_once }
 
 const file_page_count = 4
 const file_contents: List<Text> = ["a0b1c2d3", "e4f5g6h7"]
@@ -41,7 +41,8 @@ type World {
   destroyed: Set<Frame> = Set(),
   retired: Set<Frame> = Set(),
   victims: List<Map<TaskId, Harm>> = [],
-  cause: Discovery? = none,  // How the current step can come upon a damaged page that's in use.
+  cause: Discovery? = none,    // How the current step can come upon a damaged page that's in use.
+  overwritten: Frame? = none,  // The frame of the task's own page that the current step writes.
 
   // These are as they were before the current step.
   users: Map<Frame, List<User>> = Map(),
@@ -108,8 +109,7 @@ fn run_with_ambushes(seed: Int, frame_count: Size) -> List<Incident> {
     frame = world.cached(world.unsaved.first() else continue) else panic("it's in memory")
 
     var other = copy world
-    other.destroy(frame)
-    other.kernel.inject_silent_failure(frame)
+    other.fail_silently(frame)
     other.check()
     target = Frame(u32(other.rng.below(frame_count)))
     match other.rng.below(4) {
@@ -123,6 +123,43 @@ fn run_with_ambushes(seed: Int, frame_count: Size) -> List<Incident> {
   }
 
   incidents
+}
+
+// Random runs seldom have a write-back end a task that shares the page being written. So this fills
+// memory with unsaved pages, destroys some, and has tasks write the pages that they were forked
+// with.
+fn run_with_crowded_forks(seed: Int, frame_count: Size) {
+  var world = World.new(seed, frame_count)
+  world.spawn()
+  for _ in 0..2 { world.map(0) }
+  for _ in 0..2 * frame_count {
+    task = world.rng.below(world.tasks.size)
+    if world.tasks.size < 3 and world.rng.chance(0.3) {
+      world.fork(task)
+    } else {
+      _ = world.write(task, world.rng.below(3 * file_page_count), "x")
+    }
+
+    world.check()
+  }
+
+  for task in world.running() {
+    if world.rng.chance(0.7) { world.set_policy(task, dies_at_once) }
+  }
+
+  for index in copy world.unsaved {
+    frame = world.cached(index) else panic("it's in memory")
+    if world.rng.chance(0.7) { world.fail_silently(frame) }
+  }
+
+  world.check()
+  for _ in 0..10 {
+    task = world.rng.choice(world.running()) else break
+    at = world.rng.below(3 * file_page_count)
+    if world.own_frame(task, at) is none { continue }
+    _ = world.write(task, at, "y")
+    world.check()
+  }
 }
 
 fn World.step(edit self) {
@@ -141,10 +178,7 @@ fn World.step(edit self) {
     15..=17 => @sync(@files[@rng.below(@files.size)])
     18 => @spoil_disk(@rng.below(@blocks.size))
     19..=20 => @report_failure(frame)
-    21..=22 => {
-      @destroy(frame)
-      @kernel.inject_silent_failure(frame)
-    }
+    21..=22 => @fail_silently(frame)
     23..=24 => @report_weakness(frame)
     25 => {
       @cause = :scrub
@@ -193,6 +227,11 @@ fn World.fork(edit self, parent: Int) {
   child = @kernel.fork(TaskId(parent))
   @kernel.set_policy(child, policy)
   @tasks.push(Task { policy, pages: @tasks[parent].pages })
+}
+
+fn World.set_policy(edit self, task: Int, policy: Policy) {
+  @kernel.set_policy(TaskId(task), policy)
+  @tasks[task].policy = policy
 }
 
 fn World.map(edit self, task: Int) {
@@ -289,8 +328,19 @@ fn World.read(edit self, task: Int, at: Int) -> Error? {
 // Writes one or both of a page's bytes.
 fn World.write(edit self, task: Int, at: Int, bytes: [u8]) -> Error? {
   @cause = :touch(TaskId(task))
+  address = @tasks[task].pages[at].address
+  @overwritten = @own_frame(task, at)
   var failure: Error? = none
-  @kernel.write(TaskId(task), @tasks[task].pages[at].address, bytes) catch error { failure = error }
+  @kernel.write(TaskId(task), address, bytes) catch error { failure = error }
+
+  // A task's own page is copied just if another task is left to use the original.
+  if failure is none and @overwritten is some(frame) {
+    is_shared = @running_users(frame).any(user => {
+      user.task != task and @kernel.frame_of(TaskId(user.task), user.address) == frame
+    })
+
+    expect (@kernel.frame_of(TaskId(task), address) != frame) == is_shared
+  }
 
   if @data(task, at) is :good(before) {
     if @has_stored(failure) { @store(task, at, [bytes[0], bytes.get(1) else before[1]]) }
@@ -301,6 +351,11 @@ fn World.write(edit self, task: Int, at: Int, bytes: [u8]) -> Error? {
   if failure is some(error) { @check_refusal(task, at, error) }
   expect failure is not none or @kernel.status(TaskId(task)) == :running
   failure
+}
+
+fn World.own_frame(self, task: Int, at: Int) -> Frame? {
+  page = @tasks[task].pages[at]
+  if page.own is none { none } else { @kernel.frame_of(TaskId(task), page.address) }
 }
 
 // A page stays written if its task is ended in meeting the limit, but not in making room for it.
@@ -435,6 +490,11 @@ fn World.destroy(edit self, frame: Frame) {
   }
 }
 
+fn World.fail_silently(edit self, frame: Frame) {
+  @destroy(frame)
+  @kernel.inject_silent_failure(frame)
+}
+
 fn World.report_failure(edit self, frame: Frame) {
   @cause = :report
   @destroy(frame)
@@ -515,7 +575,7 @@ fn World.follow_write_backs(edit self) {
   }
 
   // One page is enough to make room, except in a scrub, which may move several.
-  var is_for_room = @is_making_room()
+  var is_for_room = @is_making_room(), ended = Set<Int>()
   while @disk_writes < @kernel.disk_writes() or not found.is_empty() {
     expect is_for_room or @is_over_limit()
     index = @unsaved.first_where(it => not is_for_room or not moving.has(@blocks[it].page))
@@ -523,6 +583,12 @@ fn World.follow_write_backs(edit self) {
     if @blocks[index].data is :destroyed(frame) {
       expect found.pop_front() == frame
       @unsaved.retain(it => it != index)
+      ended.extend(
+        @running_users(frame)
+          .map(user => user.task)
+          .filter(task => @tasks[task].policy == dies_at_once)
+      )
+      is_for_room = is_for_room and @still_needs_room(ended)
     } else {
       @save(index)
       expect (@cached(index) is none) == is_for_room
@@ -539,6 +605,21 @@ fn World.is_making_room(self) -> Bool {
     some(:scrub) => true
     some(:write_back) => false
     else => @room.all(frame => @damaged.has(frame))
+  }
+}
+
+// Whether anyone has a use for a frame, once making room for it has ended these tasks.
+fn World.still_needs_room(self, ended: Set<Int>) -> Bool {
+  first = @kernel.incidents[@victims.size]
+  match @cause {
+    some(:report) if first.contents is :anonymous =>
+      @running_users(first.frame).any(user => not ended.has(user.task))
+    some(:touch(task)) if first.contents is not :clean_file => {
+      if ended.has(Int(task)) { return false }
+      original = @overwritten else return true
+      @running_users(original).count(user => not ended.has(user.task)) > 1
+    }
+    else => true
   }
 }
 
@@ -631,6 +712,7 @@ fn World.check(edit self) {
   @check_records()
   if not @kernel.is_halted { @check_frames() }
   @cause = none
+  @overwritten = none
 }
 
 fn World.check_records(edit self) {
@@ -697,6 +779,12 @@ test "those runs reach a task's own page whose users are all ended in making roo
     run_with_ambushes(seed, frame_count: 3)
       .any(it => it.contents is :anonymous and it.decision is :retire)
   })
+}
+
+test "it also does when making room for a copy ends the tasks that shared the page" (seed: u32) {
+  for offset in 0..20 {
+    run_with_crowded_forks(Int(seed) + offset, frame_count: 3 + offset % 4)
+  }
 }
 
 test "it also does through halts and reboots" (seed: u32) {
