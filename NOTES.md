@@ -35,8 +35,9 @@ None.
 - Recovery makes room as an access does, so it may evict someone else's page. That visits the page's
   users, who aren't in the record, and whose next read of it may fail with `:out_of_memory`.
 - The kernel stops making room once nobody needs it: when a write-back ends the task that wanted the
-  frame, or every user of the task's own page that was being moved. A reload that the task's touch had
-  begun is still finished, since other tasks may use that page.
+  frame, every other user of the task's own page that it was going to copy, or every user of one that
+  was being moved. A reload that the task's touch had begun is still finished, since other tasks may use
+  that page.
 - Reloading a clean page may bring another page's loss to light, by a write-back, and that can end the
   other page's users. They pay for that page, whose data was already gone, so rule 2 stands.
 - A weakening clean page is dropped if there's no room, so reading it fails with `:out_of_memory` until
@@ -65,8 +66,6 @@ None.
   written all of its bytes.
 - If making room ends every user of the task's own page that was being moved, its record says `retire`,
   with `anonymous` contents and no mappings or victims. The write-back's record names those tasks.
-- If making room for a task's copy of a page ends the forks that shared it, and finds no frame, the task
-  writes the page where it is.
 - An access outside a region fails and ends no task.
 - A task's addresses aren't used again after an unmap. Once it has mapped about 2^63 bytes in all,
   mapping more fails with `:bad_size`.

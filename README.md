@@ -93,6 +93,8 @@ weakness or the failure of a clean page can end a task.
   `:data_lost` for the incident. The limit is still met, and what the call had written stays.
 - If it ends every user of a task's own page that was being moved, that frame is just retired, and its
   one record says `retire`.
+- If it leaves a task as the only user of its own page that it was going to copy, no more room is made.
+  The task writes the page where it is, whether or not a frame has come free.
 
 **Counts.** `unsaved_pages` says how many there are. `disk_writes` says how many pages have been saved so
 far, by any means. Creating a file counts for none.

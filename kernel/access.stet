@@ -458,7 +458,8 @@ fn Kernel.copy_own_page(edit self, user: User, original: Mapping) -> Frame {
   claim if (old self).is_valid() { @spares_the_whole(old self) }
 
   // Making room may end the page's other users, and then it needs no copy after all.
-  frame = @allocate_for(user.task, :anonymous) catch :out_of_memory {
+  frame = @allocate(:anonymous, user.task, copying: original.link) else {
+    @check_survived(user.task)
     if @users.is_alone(original.link) { return original.frame }
     fail Error.out_of_memory
   }

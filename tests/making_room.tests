@@ -123,7 +123,7 @@ test "a task can write its page if making room for a copy ends the fork that sha
 
   kernel.write(parent, heap, "b")
   expect kernel.read(parent, heap, 4) == "bata" and kernel.status(child) == :killed(0)
-  expect kernel.free_frames() == frame_count - 2
+  expect kernel.free_frames() == 0 and counts(kernel) == (frame_count - 2, 0)
 }
 
 test "no more room is made once a write-back leaves a task alone with the page that it was to copy" {
