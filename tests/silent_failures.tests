@@ -1,5 +1,6 @@
-import hwpoison { Kernel, Policy, Sharing }
-import ./helpers { dies_at_once, task_with_data, warned_at_once, warned_on_touch }
+import hwpoison { Kernel, Policy, Sharing, Signal }
+import ./helpers { dies_at_once, frame_at, task_with_data, task_with_file }
+import ./helpers { warned_at_once, warned_on_touch }
 
 test "the task that trips over silent damage gets no data, whatever its policy" {
   var kernel = Kernel.new(3)
@@ -28,6 +29,46 @@ test "the record names the task that found the damage, and not another of the pa
   kernel.inject_silent_failure(0)
   expect kernel.read(finder, heap, 1) fails :data_lost(0)
   expect kernel.incidents[0].discovery == :touch(finder)
+}
+
+test "a task that finds silent damage on its first touch of a page gets its immediate signal" {
+  var kernel = Kernel.new(8)
+  file = kernel.create_file("old")
+  (writer, address) = task_with_file(edit kernel, file)
+  finder = kernel.spawn(warned_at_once)
+  view = kernel.map_file(finder, file, each(Sharing.all))
+  kernel.write(writer, address, "new")
+  kernel.inject_silent_failure(frame_at(kernel, writer, address))
+
+  if each(true, false) {
+    expect kernel.read(finder, view, 1) fails :data_lost(0)
+  } else {
+    expect kernel.write(finder, view + 2048, "x") fails :data_lost(0)
+  }
+
+  expect kernel.take_signals(finder) == [Signal { incident: 0, address: view }]
+  expect kernel.incidents.size == 1 and kernel.incidents[0].mappings == 1
+  expect "{kernel.incidents[0]}"
+    == "#0 frame 0 (dirty_file, file 0 page 0) destroyed, "
+      + "found by task 1: data lost; task 0 deferred; task 1 warned"
+
+  // Once the loss is known, a touch queues nothing.
+  for (task, page) in [(finder, view), task_with_file(edit kernel, file, warned_at_once)] {
+    expect kernel.read(task, page, 1) fails :data_lost(0)
+    expect kernel.take_signals(task).is_empty()
+  }
+}
+
+test "a task that finds silent damage through a second mapping gets a signal for each" {
+  var kernel = Kernel.new(8)
+  file = kernel.create_file("old")
+  (task, first) = task_with_file(edit kernel, file, warned_at_once)
+  second = kernel.map_file(task, file, :shared)
+  kernel.write(task, first, "new")
+  if each(false, true) { _ = kernel.read(task, second, 1) }
+  kernel.inject_silent_failure(frame_at(kernel, task, first))
+  expect kernel.read(task, second, 1) fails :data_lost(0)
+  expect kernel.take_signals(task).map(signal => signal.address) == [first, second]
 }
 
 test "a write to a silently damaged clean page reloads it first" {
