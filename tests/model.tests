@@ -119,6 +119,7 @@ fn run_with_ambushes(seed: Int, frame_count: Size) -> List<Incident> {
     }
 
     other.check()
+    for task in other.running() { other.take_signals(task) }
     incidents.extend(other.kernel.incidents[world.kernel.incidents.size..])
   }
 
@@ -529,8 +530,15 @@ fn World.check_refusal(edit self, task: Int, at: Int, error: Error) {
     :destroyed(frame) => {
       :data_lost(id) = error else panic("a lost page failed with: {error}")
       expect @kernel.incident(id) is some(incident) and incident.frame == frame
+      is_finder = Int(id) >= @victims.size
       @follow_new_incidents()
       @signal(task, Int(id))
+
+      // Whoever finds a loss has an immediate signal for that page, whatever it had touched before.
+      if is_finder and @tasks[task].policy.timing is :immediate {
+        signal = Signal { incident: id, address: @tasks[task].pages[at].address }
+        _ = @tasks[task].signals.push_unique(signal)
+      }
     }
   }
 }
