@@ -43,7 +43,8 @@ None.
 - A weakening clean page is dropped if there's no room, so reading it fails with `:out_of_memory` until
   a frame can be had. An unsaved one is saved first.
 - A task that catches immediate signals, and finds silent damage by its own touch, gets both
-  `:data_lost` and a queued signal.
+  `:data_lost` and a queued signal. If it has the page at several addresses, it gets a signal for each
+  that's in its page table, and then one for the address that it touched, if that wasn't among them.
 - `sync` succeeds in spite of a page that's unreadable on disk.
 - `restore` doesn't look for silent damage in its page, and fails with `:not_lost` until something else
   has found it.

@@ -62,7 +62,8 @@ restore through a shared mapping mends a file. Anywhere else, it gives just that
 If it was lost to a bad disk block while it wasn't in memory, the failure is `:disk_error`, and there's
 no signal, nor any failure from `sync`. `restore` fails with `:not_lost` for silent damage that nothing
 has found yet. A task that catches immediate signals, and finds such damage by its own touch, gets both
-`:data_lost` and a queued signal.
+`:data_lost` and a queued signal, even on its first touch of the page. A touch of a page that's already
+known to be lost queues nothing.
 
 `lost_pages` lists the numbers of a file's pages that are known to be lost, lowest first, whether to a
 destroyed frame, a reboot or a bad disk block. Those are the pages to restore. It changes nothing, so it
