@@ -89,7 +89,7 @@ Those pages stay in memory, clean.
 **Damage.** A write-back that finds its frame destroyed writes nothing. That's an incident of its own,
 "found by a write-back", in which the page's users are treated by their policies. The kernel then carries
 on making room or meeting the limit. This is the only way that an access to good data, a report of
-weakness or the failure of a clean page can end a task.
+weakness in a frame that's still readable, or the failure of a clean page can end a task.
 - If it ends the task that's reading, writing or restoring, that call goes no further, and fails with
   `:data_lost` for the incident. The limit is still met, and what the call had written stays.
 - If it ends every user of a task's own page that was being moved, that frame is just retired, and its
@@ -210,6 +210,11 @@ That the kernel recovers first, and so never fails that check, is only tested.
 - Straight after it, every usable frame is free, no file has a page in memory and no task is running.
 - It changes no task's status, no earlier record and nothing on disk, nor `disk_writes` or the limit.
 
+**`lost_pages` says what to restore.**
+- It lists, lowest first and once each, just the file's pages that are neither in memory nor sound on
+  disk. It fails only for a file that doesn't exist, with `:no_such_file`, even on a halted machine.
+- A restore through a shared mapping fails for any other page, and never says `:not_lost` of those.
+
 **The rest.**
 - A frame's reverse links are exactly the page table entries that point at it.
 - The machine halts only when a failure has been injected into the kernel's own memory. Until it's
@@ -238,14 +243,21 @@ tests/ test that:
 - An access to good data succeeds, unless there's no room or a write-back ends its task.
 - Write-backs take the oldest unsaved page, and only as many as room or the limit calls for.
   `disk_writes` counts every save.
+- Room is only made while someone needs it, and a task's own page is only copied for a write if another
+  task is left to use it.
 - A page is only dropped, saved and dropped, or left weakening in place, if there's no room or it's the
   kernel's own.
 - Each user of a lost page is ended, warned or deferred as its policy says, and gets just its own
-  signals. A failed access or sync names the right incident.
+  signals, including one for damage that it finds on a first touch. A failed access or sync names the
+  right incident.
 - Every incident has one record, with the right page, finder, count of mappings and victims.
 - A read or a write that fails partway has done all of the pages before that one.
 - The oldest clean page is evicted first, no frame leaks, and only damaged frames are retired.
 - A reboot retires just the damaged frames that were in use, with one record for each.
+
+Host memory is only tested. tests/host_memory.tests weighs a kernel after random failures, and after its
+pages have gone in each way. test/memory.sh checks a whole process's peak, with millions of failed frames
+and with a thousand tasks whose pages have gone.
 
 That recovery doesn't scan other tasks is only tested, by timing it. test/costs.stet checks that it, a
 write-back, the counts and the other common calls are no more than about 20 times slower among 200,000
