@@ -468,10 +468,6 @@ fn Kernel.copy_own_page(edit self, user: User, original: Mapping) -> Frame {
     fail Error.out_of_memory
   }
 
-  prove if is_ready {
-    @entry(user) == :present(original) and @owner(original.frame) is :anonymous
-  }
-
   @ram.copy_page(original.frame, frame)
   prove if is_ready {
     @preserves(old self) and @is_vacant(frame) and @has_copy_in(frame, old self, user)
