@@ -23,7 +23,7 @@ None.
 12. Straight after a reboot, every usable frame is free, and no task is running.
 13. Until it's rebooted, a halted machine refuses every other call that would change it.
 14. Host memory follows the frames that have held data and the pages that tasks have now, however many
-    frames have failed or pages have gone.
+    frames have failed or pages have gone. The records and the statuses of ended tasks are extra.
 15. On a running machine, `lost_pages` lists exactly the pages that `restore`, through a shared mapping,
     would accept as lost.
 

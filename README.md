@@ -57,13 +57,14 @@ When data is lost, each user's `Policy` says what happens to it:
 | `timing: :immediate` | `ended` at once | `warned` at once, through `take_signals` |
 | `timing: :on_touch` | `deferred`, and `ended` if it touches the page (the default) | `deferred`, and `warned` if it touches the page |
 
-Every read or write of a lost page fails with `:data_lost`, until a task calls `restore` on it. Only a
-restore through a shared mapping mends a file. Anywhere else, it gives just that task a page of its own.
+Every read or write of a lost page fails with `:data_lost`, until a task calls `restore` on it.
 If it was lost to a bad disk block while it wasn't in memory, the failure is `:disk_error`, and there's
-no signal, nor any failure from `sync`. `restore` fails with `:not_lost` for silent damage that nothing
-has found yet. A task that catches immediate signals, and finds such damage by its own touch, gets both
-`:data_lost` and a queued signal, even on its first touch of the page. A touch of a page that's already
-known to be lost queues nothing.
+no signal, nor any failure from `sync`. Only a restore through a shared mapping mends a file. Anywhere
+else, it gives just that task a page of its own.
+
+`restore` fails with `:not_lost` for silent damage that nothing has found yet. A task that catches
+immediate signals, and finds such damage by its own touch, gets both `:data_lost` and a queued signal,
+even on its first touch of the page. A touch of a page that's already known to be lost queues nothing.
 
 `lost_pages` lists the numbers of a file's pages that are known to be lost, lowest first, whether to a
 destroyed frame, a reboot or a bad disk block. Those are the pages to restore. It changes nothing, so it
@@ -134,9 +135,10 @@ fleet is a list of them. It takes host memory for its files, the pages that its 
 frames that have held a task's or a file's data, plus about 45 bytes for every frame. Incidents and the
 statuses of ended tasks are kept for good.
 
-Once most of a task's pages have gone, its page table shrinks. Once most of the machine's reverse links
-have, the next read, write, unmap or exit that succeeds gives their room back. Those calls then take
-longer, by a constant time for each page that has gone.
+A page table shrinks as soon as three quarters of its pages have gone, by any means. The pool of reverse
+links is rebuilt once its vacant links are eight times the live links and written frames together, and
+an eighth of all frames. That waits for the next read, write, unmap or exit that succeeds, so recovery
+never does it. Either makes one call take longer, by a constant time for each page that has gone.
 
 An incident on a page with one user takes 0.1 to 0.2 µs, plus the time to copy the page, whether the
 machine has a thousand tasks or a million. test/scale.stet measures that. If no frame is free, it also
@@ -144,7 +146,8 @@ visits the users of any page that it evicts, or that a write-back finds lost. Wr
 evicting it takes about as long, among a hundred unsaved pages or a million, and the two counts take
 constant time. A `sync` or `lost_pages` goes through all of its file's pages, and an `unmap` through its
 region or the task's page table, whichever is smaller. A `reboot` goes once through the frames and the
-tasks, and gives the tasks' tables back to the host. It took 50 ms with a million tasks and two million frames.
+tasks, and gives the tasks' tables back to the host. It took 50 ms with a million tasks and two million
+frames.
 
 ## What's proved
 These hold after any sequence of calls on a new `Kernel`. rules/ defines the terms that the claims use.
@@ -243,8 +246,8 @@ tests/ test that:
 - An access to good data succeeds, unless there's no room or a write-back ends its task.
 - Write-backs take the oldest unsaved page, and only as many as room or the limit calls for.
   `disk_writes` counts every save.
-- Room is only made while someone needs it, and a task's own page is only copied for a write if another
-  task is left to use it.
+- Making room stops once a write-back leaves nobody needing it, and a task's own page is only copied for
+  a write if another task is left to use it.
 - A page is only dropped, saved and dropped, or left weakening in place, if there's no room or it's the
   kernel's own.
 - Each user of a lost page is ended, warned or deferred as its policy says, and gets just its own
