@@ -83,3 +83,19 @@ test "a frame that the kernel has freed no longer halts it" {
   expect kernel.free_kernel_frame(frame) fails :not_a_kernel_frame
   expect kernel.inject_failure(frame).decision == :retire
 }
+
+test "a new policy sends no signal for a page that's already lost" {
+  var kernel = Kernel.new(8, page_size: 1)
+  task = kernel.spawn()
+  heap = kernel.map_anonymous(task, 1)
+  kernel.write(task, heap, "a")
+  _ = kernel.inject_failure(frame_at(kernel, task, heap))
+  kernel.set_policy(task, dies_at_once)
+  expect kernel.status(task) == :running
+  kernel.set_policy(task, warned_at_once)
+  expect kernel.take_signals(task).is_empty()
+
+  expect kernel.read(task, heap, 1) fails :data_lost(0)
+  expect kernel.take_signals(task).is_empty()
+  expect "{kernel.incidents[0]}" == "#0 frame 0 (anonymous) destroyed: data lost; task 0 warned"
+}

@@ -1,5 +1,6 @@
-import hwpoison { FilePage, Harm, Kernel, Sharing }
-import ./helpers { dies_at_once, frame_at, task_with_data, warned_at_once, warned_on_touch }
+import hwpoison { Error, FilePage, Harm, Kernel, Sharing }
+import ./helpers { dies_at_once, frame_at, task_with_data, task_with_file }
+import ./helpers { warned_at_once, warned_on_touch }
 
 test "a clean page is reloaded, and its users never notice" {
   var kernel = Kernel.new(2)
@@ -133,4 +134,53 @@ test "a sync reports the lost page that comes first in the file" {
   }
 
   expect kernel.sync(file) fails :data_lost(id) and Int(id) == order.find(0)
+}
+
+test "a page that's unreadable on disk fails no sync, and has no record" {
+  var kernel = Kernel.new(8, page_size: 1)
+  file = kernel.create_file("ab")
+  kernel.inject_disk_failure(FilePage { file, index: 1 })
+  (task, address) = task_with_file(edit kernel, file)
+  kernel.write(task, address, "x")
+  kernel.sync(file)
+  expect kernel.disk_writes() == 1 and kernel.lost_pages(file) == [1]
+  expect kernel.incidents.is_empty()
+
+  expect kernel.read(task, address + 1, 1) fails :disk_error
+  expect "{Error.disk_error}" == "the page can't be read from disk"
+  expect kernel.status(task) == :running
+}
+
+test "a private mapping shares a file's changes and losses, except in the pages that it has written" {
+  var kernel = Kernel.new(8, page_size: 1)
+  file = kernel.create_file("ab")
+  reader = kernel.spawn(warned_on_touch)
+  view = kernel.map_file(reader, file, :private)
+  kernel.write(reader, view, "p")
+  (writer, address) = task_with_file(edit kernel, file)
+  kernel.write(writer, address, "xy")
+  expect kernel.read(reader, view, 2) == "py"
+
+  for index in 0..2 {
+    _ = kernel.inject_failure(frame_at(kernel, writer, address + index))
+  }
+
+  expect kernel.incidents.map(it => it.victims.keys()) == [[writer], [writer, reader]]
+  expect kernel.incidents.all(it => it.victims.all((_, harm) => harm is :deferred))
+  expect kernel.read(reader, view, 1) == "p"
+  expect kernel.read(reader, view + 1, 1) fails :data_lost(1)
+}
+
+test "a clean page is dropped if the machine's only frame fails, and can't be read again" {
+  var kernel = Kernel.new(1, page_size: 1)
+  (task, address) = task_with_file(edit kernel, kernel.create_file("a"))
+  _ = kernel.read(task, address, 1)
+  for _ in 0..2 { _ = kernel.inject_failure(0) }
+  expect kernel.incidents.map(it => "{it}") == [
+    "#0 frame 0 (clean_file, file 0 page 0) destroyed: dropped, to be reloaded on the next touch",
+    "#1 frame 0 (retired) destroyed: ignored",
+  ]
+
+  expect kernel.read(task, address, 1) fails :out_of_memory
+  expect "{Error.out_of_memory}" == "no frame is free, and no clean page can be evicted"
 }

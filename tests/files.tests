@@ -1,5 +1,5 @@
 import hwpoison { FilePage, Kernel, Sharing }
-import ./helpers { counts }
+import ./helpers { cached_pages, counts, task_with_file }
 
 test "a write to a shared mapping reaches other tasks, and one to a private mapping doesn't" {
   var kernel = Kernel.new(4, page_size: 4)
@@ -74,4 +74,12 @@ test "a file's page counts as unsaved, once, while it's only in memory" {
   kernel.sync(file)
   kernel.sync(file)
   expect counts(kernel) == (0, 3)
+}
+
+test "reading a clean page again doesn't keep it in memory" {
+  var kernel = Kernel.new(2, page_size: 1)
+  file = kernel.create_file("abc")
+  (task, address) = task_with_file(edit kernel, file)
+  for index in [0, 1, 0, 2] { _ = kernel.read(task, address + index, 1) }
+  expect cached_pages(kernel, file, 3) == [1, 2]
 }

@@ -1,5 +1,5 @@
-import hwpoison { FilePage, Kernel, Sharing }
-import ./helpers { task_with_data, warned_at_once, warned_on_touch }
+import hwpoison { FilePage, Kernel, Sharing, Signal }
+import ./helpers { frame_at, task_with_data, warned_at_once, warned_on_touch }
 
 test "a warned task restores its own page, and not its fork's" {
   var kernel = Kernel.new(2, page_size: 4)
@@ -46,4 +46,16 @@ test "a restore takes one whole page that's lost or unreadable" {
   kernel.restore(task, address, "xy")
   kernel.sync(file)
   expect kernel.read(task, address, 4) == "xycd"
+}
+
+test "a signal stays queued after its page is restored" {
+  var kernel = Kernel.new(8, page_size: 1)
+  task = kernel.spawn(warned_at_once)
+  heap = kernel.map_anonymous(task, 1)
+  kernel.write(task, heap, "a")
+  _ = kernel.inject_failure(frame_at(kernel, task, heap))
+  kernel.restore(task, heap, "b")
+  expect kernel.take_signals(task) == [Signal { incident: 0, address: heap }]
+  expect kernel.restore(task, heap, "c") fails :not_lost
+  expect kernel.read(task, heap, 1) == "b"
 }

@@ -135,3 +135,17 @@ test "a scrub stops when it halts the machine" {
   kernel.scrub()
   expect kernel.is_halted and kernel.incidents.size == 1
 }
+
+test "a destroyed kernel frame halts the machine if it's reported as weak, but not if it's freed" {
+  var kernel = Kernel.new(8, page_size: 1)
+  freed = kernel.allocate_kernel_frame()
+  kernel.inject_silent_failure(freed)
+  kernel.free_kernel_frame(freed)
+  expect not kernel.is_halted
+  expect "{kernel.incidents[0]}" == "#0 frame 0 (unused) destroyed, found on release: retired"
+
+  held = kernel.allocate_kernel_frame()
+  kernel.inject_silent_failure(held)
+  expect "{kernel.inject_weakness(held)}" == "#1 frame 1 (kernel) destroyed: machine halted"
+  expect kernel.is_halted and kernel.usable_frames() == 6
+}

@@ -148,3 +148,13 @@ test "a weakening unsaved page with nowhere to go is saved and dropped" {
   kernel.unmap(task, heap)
   expect kernel.read(task, address, 3) == "new"
 }
+
+test "a clean page that's copied away becomes the newest" {
+  var kernel = Kernel.new(3, page_size: 1)
+  file = kernel.create_file("abc")
+  (task, address) = task_with_file(edit kernel, file)
+  _ = kernel.read(task, address, 2)
+  _ = kernel.inject_weakness(frame_at(kernel, task, address))
+  _ = kernel.read(task, address + 2, 1)
+  expect cached_pages(kernel, file, 3) == [0, 2]
+}
