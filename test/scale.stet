@@ -17,6 +17,8 @@ fn main() {
   run_fleet(5_000)
   boot_a_large_server()
   fork_after_freeing(1_000_000)
+  small = replace_workers(1 << 10)
+  check(replace_workers(1 << 22) < small * 20, "an exit paid for the machine's unused frames")
   unmap_oldest_first(300_000)
   few = write_through(100)
   check(write_through(1_000_000) < few * 20, "making room paid for the machine's other pages")
@@ -121,6 +123,28 @@ fn fork_after_freeing(page_count: Size) {
   for _ in 0..20_000 { kernel.exit(kernel.fork(server)) }
   report("fork of a task that has freed {page_count.with_commas()} pages", start, 20_000)
   check(Clock.monotonic() - start < 1s, "a fork paid for pages that its parent had freed")
+}
+
+// A server forks a pool of workers, which all exit, a thousand times over. Each round leaves the
+// reverse links nearly all vacant, but too few to pay for a visit to every frame of a large
+// machine. Returns how long the quickest hundred rounds took, so that a busy host doesn't count.
+fn replace_workers(frame_count: Size) -> Duration {
+  var kernel = Kernel.new(frame_count), best: Duration = 1h
+  server = kernel.spawn()
+  kernel.write(server, kernel.map_anonymous(server, 1), "x")
+
+  start = Clock.monotonic()
+  for _ in 0..10 {
+    lap = Clock.monotonic()
+    for _ in 0..100 {
+      for worker in List.filled_by(100, _ => kernel.fork(server)) { kernel.exit(worker) }
+    }
+
+    best = min(best, Clock.monotonic() - lap)
+  }
+
+  report("fork and exit among {frame_count.with_commas()} frames", start, 100_000)
+  best
 }
 
 // A server closes its buffers in the order that it opened them.
