@@ -259,8 +259,8 @@ tests/ test that:
 - A reboot retires just the damaged frames that were in use, with one record for each.
 
 Host memory is only tested. tests/host_memory.tests weighs a kernel after random failures, and after its
-pages have gone in each way. test/memory.sh checks a whole process's peak, with millions of failed frames
-and with a thousand tasks whose pages have gone.
+pages have gone in each way. test/host_memory.sh checks a whole process's peak, with millions of failed
+frames and with a thousand tasks whose pages have gone.
 
 That recovery doesn't scan other tasks is only tested, by timing it. test/costs.stet checks that it, a
 write-back, the counts and the other common calls are no more than about 20 times slower among 200,000

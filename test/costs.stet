@@ -1,6 +1,7 @@
 // A call's cost depends on what it's about, and not on what else the machine holds or once held.
 // This times each job on a small kernel, and again on one that has each burden.
-import hwpoison { FileId, Frame, Kernel, Policy, TaskId }
+import hwpoison { FileId, Kernel, Policy, TaskId }
+import /tests/helpers { frame_at }
 
 const burden_size = 200_000
 const rounds = 200
@@ -88,7 +89,7 @@ fn Rig.add(edit self, burden: Burden) {
       @kernel.write(other, @kernel.map_file(other, @kernel.create_file(bytes), :shared), bytes)
     }
     :queued_signals => for _ in 0..burden_size {
-      _ = @kernel.inject_failure(@frame_at(@heap))
+      _ = @kernel.inject_failure(frame_at(@kernel, @task, @heap))
       @kernel.restore(@task, @heap, "h")
     }
     :freed_pages => {
@@ -151,22 +152,18 @@ fn Rig.run(edit self, job: Job) {
     :kernel_frame => @kernel.free_kernel_frame(@kernel.allocate_kernel_frame())
     :reload => {
       _ = @kernel.read(@task, @code, 1)
-      _ = @kernel.inject_failure(@frame_at(@code))
+      _ = @kernel.inject_failure(frame_at(@kernel, @task, @code))
     }
-    :migrate => _ = @kernel.inject_weakness(@frame_at(@heap))
+    :migrate => _ = @kernel.inject_weakness(frame_at(@kernel, @task, @heap))
     :lose => {
-      _ = @kernel.inject_failure(@frame_at(@heap))
+      _ = @kernel.inject_failure(frame_at(@kernel, @task, @heap))
       _ = @kernel.take_signals(@task)
       @kernel.restore(@task, @heap, "h")
     }
     :trip => {
       _ = @kernel.read(@task, @code, 1)
-      @kernel.inject_silent_failure(@frame_at(@code))
+      @kernel.inject_silent_failure(frame_at(@kernel, @task, @code))
       _ = @kernel.read(@task, @code, 1)
     }
   }
-}
-
-fn Rig.frame_at(self, address: Int) -> Frame {
-  @kernel.frame_of(@task, address) else panic("that page is in memory")
 }

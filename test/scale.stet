@@ -1,15 +1,10 @@
 // Runs the package at full size, checks the answers and prints the times. A recovery that scanned
 // every task or every frame would take hours here.
-import hwpoison { Frame, Kernel, Policy, TaskId }
+import hwpoison { Frame, Kernel, Policy }
 import random
+import /tests/helpers { check, frame_at, halt }
 
 const incident_count = 100_000
-
-data Wrong { what: Text }
-
-fn check(holds: Bool, what: Str) {
-  if not holds { fail Wrong { what } }
-}
 
 fn main() {
   for task_count in [1_000, 1_000_000] { recover_among(task_count) }
@@ -241,15 +236,11 @@ fn reboot_after(count: Size) -> Duration {
 
 // Returns when the reboot began.
 fn halt_and_reboot(edit kernel: Kernel) -> MonotonicTime {
-  _ = kernel.inject_failure(kernel.allocate_kernel_frame())
+  halt(edit kernel)
   start = Clock.monotonic()
   kernel.reboot()
   check(kernel.free_frames() == kernel.usable_frames(), "a frame outlasted a reboot")
   start
-}
-
-fn frame_at(kernel: Kernel, task: TaskId, address: Int) -> Frame {
-  kernel.frame_of(task, address) else panic("that page is in memory")
 }
 
 fn report(what: Str, start: MonotonicTime, count: Int) {

@@ -1,12 +1,12 @@
 import hwpoison { FilePage, Kernel, Policy }
-import ./helpers { task_with_data }
+import ./helpers { halt, task_with_data }
 
 test "after a halt, every call that would change the kernel is refused" {
   var kernel = Kernel.new(4, page_size: 4)
   (task, heap) = task_with_data(edit kernel)
   file = kernel.create_file("text")
   held = kernel.allocate_kernel_frame()
-  _ = kernel.inject_failure(kernel.allocate_kernel_frame())
+  halt(edit kernel)
   var buffer = [u8(0); 4]
 
   expect kernel.spawn() fails :halted

@@ -1,9 +1,9 @@
-// Whatever a kernel has been through, its host memory follows what it holds. test/memory.sh
+// Whatever a kernel has been through, its host memory follows what it holds. test/host_memory.sh
 // measures whole processes, at full size.
 import hwpoison { FilePage, Frame, Kernel, Policy, Sharing }
 import random
 import sim
-import ./helpers { dies_at_once, frame_at, task_with_data, warned_on_touch }
+import ./helpers { dies_at_once, frame_at, halt, task_with_data, warned_on_touch }
 
 // A copy asks the host for as much as the original holds, including its maps' spare room.
 fn host_bytes<T: Copy + Owned>(value: T) -> Int {
@@ -48,7 +48,7 @@ test "just the frames that have held data take a page of host memory" (seed: u32
       if kernel.is_halted { break }
     }
 
-    if not kernel.is_halted { _ = kernel.inject_failure(kernel.allocate_kernel_frame()) }
+    if not kernel.is_halted { halt(edit kernel) }
     kernel.reboot()
   }
 }

@@ -1,5 +1,5 @@
 import hwpoison { FileId, FilePage, Kernel }
-import ./helpers { frame_at, task_with_file }
+import ./helpers { frame_at, halt, task_with_file }
 
 test "a file can be mended after a reboot, by restoring just the pages that are listed" {
   var kernel = Kernel.new(8)
@@ -10,7 +10,7 @@ test "a file can be mended after a reboot, by restoring just the pages that are 
   kernel.inject_disk_failure(FilePage { file, index: 2 })
   expect kernel.lost_pages(file) == [2]
 
-  _ = kernel.inject_failure(kernel.allocate_kernel_frame())
+  halt(edit kernel)
   expect kernel.is_halted and kernel.lost_pages(file) == [2]
   kernel.reboot()
   expect kernel.lost_pages(file) == [1, 2, 3]
@@ -42,7 +42,7 @@ test "silent damage is listed once it's found, and a private restore doesn't men
 test "it only fails for a file that doesn't exist, even on a halted machine" {
   var kernel = Kernel.new(8)
   empty = kernel.create_file("")
-  if each(false, true) { _ = kernel.inject_failure(kernel.allocate_kernel_frame()) }
+  if each(false, true) { halt(edit kernel) }
   expect kernel.lost_pages(empty).is_empty()
   expect kernel.lost_pages(FileId(each(-1, 1))) fails :no_such_file
 }

@@ -1,8 +1,6 @@
 import hwpoison { Error, FilePage, Frame, Harm, Kernel, TaskId }
-import ./helpers { cached_pages, counts, frame_at, task_with_data, task_with_file }
+import ./helpers { cached_pages, counts, frame_at, halt, task_with_data, task_with_file }
 import ./helpers { warned_on_touch }
-
-fn halt(edit kernel: Kernel) { _ = kernel.inject_failure(kernel.allocate_kernel_frame()) }
 
 fn halt_and_reboot(edit kernel: Kernel) {
   halt(edit kernel)

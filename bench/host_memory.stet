@@ -1,6 +1,7 @@
 // Checks how much host memory the named case takes, at full size. With no name, it lists them.
 import hwpoison { Frame, Kernel }
 import unix { Process }
+import /tests/helpers { Wrong, check }
 
 table Case        | most_megabytes: Int {
   dead_module     | 1100
@@ -8,12 +9,6 @@ table Case        | most_megabytes: Int {
   huge_pages      | 100
   unmapped_pages  | 1300
   evicted_pages   | 1100
-}
-
-data Wrong { what: Text }
-
-fn check(holds: Bool, what: Str) {
-  if not holds { fail Wrong { what } }
 }
 
 fn main() {

@@ -1,8 +1,19 @@
+// What the tests share with each other, and with the programs in test/ and bench/.
 import hwpoison { FileId, FilePage, Frame, Kernel, Policy, TaskId }
 
 pub const dies_at_once = Policy { timing: :immediate }
 pub const warned_at_once = Policy { timing: :immediate, catches_signal: true }
 pub const warned_on_touch = Policy { catches_signal: true }
+
+pub data Wrong { what: Text }
+
+// Stands in for `expect` in a program.
+pub fn check(holds: Bool, what: Str) {
+  if not holds { fail Wrong { what } }
+}
+
+// Halts the machine, by destroying a frame that it takes for the kernel.
+pub fn halt(edit kernel: Kernel) { _ = kernel.inject_failure(kernel.allocate_kernel_frame()) }
 
 pub fn frame_at(kernel: Kernel, task: TaskId, address: Int) -> Frame {
   kernel.frame_of(task, address) else panic("the test has touched that page")
