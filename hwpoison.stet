@@ -44,7 +44,7 @@ pub type Kernel {
   unsaved_count: Size = 0,
   unsaved_limit: Int? = none,
   saved_count: Int = 0,
-  moving: Frame? = none,  // The damaged frame whose page recovery is making room for.
+  need: Need? = none,  // Who is waiting, while a page is being written back to make room.
   tasks: List<Task> = [],
   files: List<File> = [],
   pub readonly incidents: List<Incident> = [],
@@ -152,10 +152,10 @@ pub type Kernel {
 
   // A call only fails for lack of memory if no frame is free, and none has a file's page.
   claim every pub method {
-    if fails :out_of_memory and (old self).queues_match() and old @moving is none { @is_full() }
+    if fails :out_of_memory and (old self).queues_match() { @is_full(but: none) }
   }
 
-  claim every method except [task, block] { @moving is none or @moving == old @moving }
+  claim every method except [task, block] { @need is none or @need == old @need }
 
   // A record never changes what it says was found, or how.
   claim every method except [task, block] { keeps_records(old @incidents, @incidents) }
@@ -230,7 +230,7 @@ Error is Shown {
 
 pub fn Kernel.new(frame_count: FrameCount, page_size: PageSize = 4096) -> Kernel {
   claim result.is_valid() and result.has_its_own_pages() and result.names_the_stopped()
-  claim result.queues_match() and result.unsaved_limit is none and result.moving is none
+  claim result.queues_match() and result.unsaved_limit is none and result.need is none
   claim result.is_up_or_stopped()
 
   Kernel {

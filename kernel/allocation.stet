@@ -1,6 +1,19 @@
 // Handing out frames and taking them back.
 part of hwpoison
 
+// Who is waiting for a frame.
+type Need =
+  | kernel
+  | access(TaskId)
+  | own_copy(TaskId, Link)  // A write to a task's own page, which it shares with other tasks.
+  | move(Frame)             // Recovery, for the page in this damaged frame.
+
+// How asking for a frame ends.
+type Room =
+  | given(Frame)
+  | full      // No frame is free, and no page can be evicted or written back.
+  | unneeded  // A write-back found a loss, and ended tasks, so the frame would have no use.
+
 // Takes a frame for the kernel's own use. It can't be moved, and losing it halts the machine.
 pub fn Kernel.allocate_kernel_frame(edit self) -> Frame fails Error {
   claim if succeeds { not @is_retired(result) and @ram.is_sound(result) }
@@ -9,7 +22,11 @@ pub fn Kernel.allocate_kernel_frame(edit self) -> Frame fails Error {
   }
 
   @check_up()
-  @allocate(:kernel, task: none) else fail Error.out_of_memory
+  match @allocate(:kernel, :kernel) {
+    :given(frame) => frame
+    :full => fail Error.out_of_memory
+    :unneeded => panic("no write-back ends the kernel")
+  }
 }
 
 pub fn Kernel.free_kernel_frame(edit self, frame: Frame) fails Error {
@@ -27,83 +44,90 @@ fn Kernel.allocate_for(edit self, task: TaskId, owner: Owner) -> Frame {
     @has_made_room(old self, but: result) and @owner(result) == owner and @is_vacant(result)
   }
 
-  claim if fails :out_of_memory and (old self).queues_match() and old @moving is none { @is_full() }
+  claim if fails :out_of_memory and (old self).queues_match() { @is_full(but: none) }
   claim if (old self).is_running(task) and not fails :data_lost(_) { @is_running(task) }
 
-  if @allocate(owner, task) is some(frame) { return frame }
-  @check_survived(task)
-  fail Error.out_of_memory
+  match @allocate(owner, :access(task)) {
+    :given(frame) => frame
+    :full => fail Error.out_of_memory
+    :unneeded => fail @fatal_loss(task)
+  }
 }
 
-// Returns a frame, writing pages back to make room if need be. A write-back may find a loss that
-// ends tasks, so this gives up if that leaves nobody to use the frame: the task that's waiting for
-// it has ended or is the last user of the page that it's `copying`, or the page that's being moved
-// has been freed.
-fn Kernel.allocate(edit self, owner: Owner, task: TaskId?, copying: Link? = none) -> Frame? {
-  claim if result is some(frame) {
+// Finds a frame, writing pages back to make room for as long as it's needed.
+fn Kernel.allocate(edit self, owner: Owner, need: Need) -> Room {
+  claim if result is :given(frame) {
     not (old self).is_retired(frame) and not @is_retired(frame) and @ram.is_sound(frame)
   }
 
   claim @only_write_backs_harm(old self)
-  claim if (old self).is_consistent() { @has_made_room(old self, but: result) }
-  claim if (old self).is_consistent() and result is some(frame) {
+  claim if (old self).is_consistent() { @has_made_room(old self, but: result.frame()) }
+  claim if (old self).is_consistent() and result is :given(frame) {
     @owner(frame) == owner and @is_vacant(frame) and (old self).owner(frame) is not :kernel
   }
 
-  claim if result is not none and task is some(it) and (old self).is_running(it) { @is_running(it) }
+  claim if result is :full and (old self).queues_match() { @is_full(but: need.moving()) }
+  claim if result is :unneeded { @has_lapsed(need) } else { @keeps_waiting(old self, need) }
 
-  claim if result is none and (old self).queues_match() {
-    @is_full()
-      or (task is some(it) and not @is_running(it))
-      or (copying is some(link) and @users.is_alone(link))
-      or (@moving is some(frame) and @owner(frame) is :nobody)
-  }
-
-  // It never takes the page that's being moved.
-  claim if (old self).is_consistent() {
+  // It never takes the page that's being moved, though a task's own may be freed.
+  claim if (old self).is_consistent() and need is :move(frame) {
     every contents: Contents {
-      if @has_freed_moving(old self) { result is none } else { @keeps_moving(old self, contents) }
-    }
-  }
-
-  claim if (old self).is_consistent() and @moving is some(frame) {
-    every contents: Contents {
-      if (old self).is_leaving(frame, contents) { result != frame }
+      if (old self).is_leaving(frame, contents) {
+        if result is :unneeded { contents is :anonymous } else { result != :given(frame) }
+      }
     }
   }
 
   loop {
     invariant stay_retired(old @frames, @frames) and @only_write_backs_harm(old self)
-    invariant if task is some(it) and (old self).is_running(it) { @is_running(it) }
+    invariant @keeps_waiting(old self, need)
     invariant if (old self).is_consistent() { @has_made_room(old self, but: none) }
-    invariant if (old self).is_consistent() {
-      every contents: Contents { @keeps_moving(old self, contents) }
-    }
-
     invariant if (old self).is_consistent() {
       every frame: Frame {
         (old self).owner(frame) is not :kernel or @owner(frame) is :kernel
       }
     }
 
-    if @take_frame(owner) is some(frame) { return frame }
-    @write_back(try @oldest_to_evict(), :write_back)
-    if task is some(it) and @task(it).status is not :running { return none }
-    if copying is some(link) and @users.is_alone(link) { return none }
-    if @moving is some(it) and @owners[Int(it)] is :nobody { return none }
+    if @take_frame(owner) is some(frame) { return :given(frame) }
+    page = @oldest_unsaved(but: need.moving()) else return :full
+    @write_back_for(need, page)
+    if not @is_still_needed(need) { return :unneeded }
   }
 }
 
-// The page that's being moved keeps its place among the unsaved ones, so it's passed over.
-fn Kernel.oldest_to_evict(self) -> FilePage? {
+fn Kernel.is_still_needed(self, need: Need) -> Bool {
+  match need {
+    :kernel => true
+    :access(task) => @task(task).status is :running
+    :own_copy(task, link) => @task(task).status is :running and not @users.is_alone(link)
+    :move(frame) => @owners[Int(frame)] is not :nobody
+  }
+}
+
+// The frame that making room has to leave to its recovery, if there is one. Its page isn't written
+// back, and if it's freed, it gets no second record.
+fn Need.moving(self) -> Frame? {
+  if self is :move(frame) { frame } else { none }
+}
+
+// The tasks that a write-back ends may free any frame, so `release` has to know of the need.
+fn Kernel.write_back_for(edit self, need: Need, page: FilePage) {
+  require @cached_frame(page) != need.moving()
+
+  @need = need
+  @write_back(page, :write_back)
+  @need = none
+}
+
+fn Kernel.oldest_unsaved(self, but: Frame?) -> FilePage? {
   claim if result is none and @queues_match() {
     every page: FilePage {
-      @is_backed(page) or @cache_of(page) is none or @cache_of(page) == @moving
+      @is_backed(page) or @cache_of(page) is none or @cache_of(page) == but
     }
   }
 
   oldest = try @unsaved.first(0)
-  if @cached_frame(oldest) == @moving { @unsaved.second(0) } else { oldest }
+  if @cached_frame(oldest) == but { @unsaved.second(0) } else { oldest }
 }
 
 // Returns a sound frame, which still holds whatever its last owner left in it. On the way it may
@@ -161,8 +185,7 @@ fn Kernel.release(edit self, frame: Frame) {
   @owners[Int(frame)] = :nobody
   if @ram.health_of(frame) is :sound {
     @frames.release(frame)
-  } else if frame != @moving {
-    // The frame that's being moved already has a record, and its recovery will retire it.
+  } else if frame != @need?.moving() {
     @retire_unused(frame, :release)
   }
 }

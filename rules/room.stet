@@ -5,10 +5,10 @@ spec fn Kernel.is_within_limit(self) -> Bool {
   if @unsaved_limit is some(limit) { @unsaved_count <= limit } else { true }
 }
 
-// Whether no frame is free, and no file has a page in memory but the one that's being moved.
-spec fn Kernel.is_full(self) -> Bool {
+// Whether no frame is free, and no other frame has a file's page.
+spec fn Kernel.is_full(self, but: Frame?) -> Bool {
   (every frame: Frame { not @frames.is_free(frame) })
-    and every page: FilePage { @cache_of(page) is none or @cache_of(page) == @moving }
+    and every page: FilePage { @cache_of(page) is none or @cache_of(page) == but }
 }
 
 // Whether each page that's in memory is in its queue, and the unsaved ones are counted.
