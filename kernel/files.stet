@@ -20,6 +20,8 @@ type Block =
   | unreadable  // Its copy on disk went bad while it wasn't in memory.
   | lost(IncidentId)  // Its only copy was destroyed. The disk's is older, and mustn't be served.
 
+fn Block.is_unsaved(self) -> Bool { self is :dirty(_, _) | :unbacked(_, _) }
+
 // Puts a file on the disk. It's padded with zeros to a whole number of pages.
 pub fn Kernel.create_file(edit self, contents: [u8]) -> FileId fails Error {
   claim if succeeds and (old self).is_valid() { @has_created(old self, result, contents) }
@@ -77,7 +79,7 @@ pub fn Kernel.sync(edit self, file: FileId) fails Error {
     }
 
     page = FilePage { file, index }
-    if @block(page) is :dirty(_, _) | :unbacked(_, _) { @write_back(page, :sync) }
+    if @block(page).is_unsaved() { @write_back(page, :sync) }
     if first_loss is none and @block(page) is :lost(id) { first_loss = id }
   }
 
@@ -151,25 +153,21 @@ fn Kernel.check_file(self, file: FileId) {
   if not 0 <= Int(file) < @files.size { fail Error.no_such_file }
 }
 
-fn Kernel.block(self, page: FilePage) -> edit Block { @files[Int(page.file)].blocks[page.index] }
+fn Kernel.block(self, page: FilePage) -> Block { @files[Int(page.file)].blocks[page.index] }
 
-// Every change to a block goes through this or the next three, which keep the queues in step.
+// Every change to a block goes through this, which takes the page out of any queue that it's
+// leaving. A page that stays unsaved keeps its place, and so its age.
 fn Kernel.set_block(edit self, page: FilePage, block: Block) {
   claim @block_of(page) == block and @has_same_blocks(old self, but: page)
   claim if (old self).queues_match() and block is :on_disk | :unreadable | :lost(_) {
     @queues_match()
   }
 
-  match @block(page) {
+  match replace(edit @files[Int(page.file)].blocks[page.index], block) {
     :clean(_, link) => @evictable.remove(0, link)
-    :dirty(_, link) | :unbacked(_, link) => {
-      @unsaved.remove(0, link)
-      @unsaved_count -= 1
-    }
+    :dirty(_, link) | :unbacked(_, link) => if not block.is_unsaved() { @unsaved.remove(0, link) }
     :on_disk | :unreadable | :lost(_) => {}
   }
-
-  @block(page) = block
 }
 
 fn Kernel.set_clean(edit self, page: FilePage, frame: Frame) {
@@ -177,31 +175,27 @@ fn Kernel.set_clean(edit self, page: FilePage, frame: Frame) {
     and it == frame
     and @has_same_blocks(old self, but: page)
 
-  @set_block(page, :on_disk)
-  @block(page) = :clean(frame, @evictable.push(0, page))
+  link = @evictable.push(0, page)
+  @set_block(page, :clean(frame, link))
 }
 
-// A page that's already unsaved keeps its place in the queue, and so its age.
 fn Kernel.set_unsaved(edit self, page: FilePage, frame: Frame, is_changed: Bool) {
   claim @is_unsaved_in(page, frame) and @has_same_blocks(old self, but: page)
 
-  link = if @block(page) is :dirty(_, place) | :unbacked(_, place) {
-    place
-  } else {
-    if @block(page) is :clean(_, place) { @evictable.remove(0, place) }
-    @unsaved_count += 1
-    @unsaved.push(0, page)
+  link = match @block(page) {
+    :dirty(_, place) | :unbacked(_, place) => place
+    :on_disk | :clean(_, _) | :unreadable | :lost(_) => @unsaved.push(0, page)
   }
 
-  @block(page) = if is_changed { :dirty(frame, link) } else { :unbacked(frame, link) }
+  @set_block(page, if is_changed { :dirty(frame, link) } else { :unbacked(frame, link) })
 }
 
 fn Kernel.move_unsaved(edit self, page: FilePage, frame: Frame) {
   claim @is_unsaved_in(page, frame) and @has_same_blocks(old self, but: page)
 
-  @block(page) = match @block(page) {
-    :dirty(_, link) => :dirty(frame, link)
-    :unbacked(_, link) => :unbacked(frame, link)
+  match @block(page) {
+    :dirty(_, link) => @set_block(page, :dirty(frame, link))
+    :unbacked(_, link) => @set_block(page, :unbacked(frame, link))
     :on_disk | :clean(_, _) | :unreadable | :lost(_) => panic("that page isn't unsaved")
   }
 }

@@ -2,7 +2,7 @@
 part of hwpoison
 
 spec fn Kernel.is_within_limit(self) -> Bool {
-  if @unsaved_limit is some(limit) { @unsaved_count <= limit } else { true }
+  if @unsaved_limit is some(limit) { @unsaved.item_count <= limit } else { true }
 }
 
 // Whether no frame is free, and no other frame has a file's page.
@@ -13,7 +13,7 @@ spec fn Kernel.is_full(self, but: Frame?) -> Bool {
 
 // Whether each page that's in memory is in its queue, and the unsaved ones are counted.
 spec fn Kernel.queues_match(self) -> Bool {
-  are_queued(@files, @evictable, @unsaved) and @unsaved_count == unsaved_in(@files)
+  are_queued(@files, @evictable, @unsaved) and @unsaved.item_count == unsaved_in(@files)
 }
 
 spec fn are_queued(files: [File], clean: Chains<FilePage>, unsaved: Chains<FilePage>) -> Bool {
