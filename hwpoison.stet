@@ -93,7 +93,6 @@ pub type Kernel {
   // its own. The methods that are left out end a task on request, or make a touch and say whose,
   // apart from `reboot`, which changes no task's status.
   claim every method except [
-    task,
     exit,
     end,
     inflict,
@@ -108,15 +107,15 @@ pub type Kernel {
     reboot,
   ] { @heeds_policies(old self, toucher: none) }
 
-  claim every method except [task, set_policy] { @keeps_policies(old self, but: none) }
+  claim every method except [set_policy] { @keeps_policies(old self, but: none) }
 
   // The kernel is never given a destroyed frame, which would halt it later.
-  claim every method except [task, inject_failure, inject_silent_failure] {
+  claim every method except [inject_failure, inject_silent_failure] {
     if (old self).has_its_own_pages() { @has_its_own_pages() }
   }
 
   // A task that's killed or halted is among the victims of the incident that its status names.
-  claim every method except [task, end] {
+  claim every method except [end] {
     if (old self).names_the_stopped() { @names_the_stopped() }
   }
 
@@ -125,11 +124,10 @@ pub type Kernel {
     if (old self).is_within_limit() { @is_within_limit() }
   }
 
-  claim every method except [task, set_unsaved_limit] { @unsaved_limit == old @unsaved_limit }
+  claim every method except [set_unsaved_limit] { @unsaved_limit == old @unsaved_limit }
 
   // Only a write, a restore or a disk failure makes a page unsaved.
   claim every method except [
-    task,
     write,
     write_piece,
     frame_to_write,
@@ -141,7 +139,7 @@ pub type Kernel {
   ] { @unsaved.item_count <= old @unsaved.item_count }
 
   // The count that the limit applies to is the real one, and the queues miss no page.
-  claim every method except [task, set_block] {
+  claim every method except [set_block] {
     if (old self).queues_match() { @queues_match() }
   }
 
@@ -150,16 +148,16 @@ pub type Kernel {
     if fails :out_of_memory and (old self).queues_match() { @is_full(but: none) }
   }
 
-  claim every method except [task] { @need is none or @need == old @need }
+  claim every method { @need is none or @need == old @need }
 
   // A record never changes what it says was found, or how.
-  claim every method except [task] { keeps_records(old @incidents, @incidents) }
+  claim every method { keeps_records(old @incidents, @incidents) }
 
-  // Nothing brings a retired frame back. `task` only lends a place.
-  claim every method except [task] { stay_retired(old @frames, @frames) }
+  // Nothing brings a retired frame back.
+  claim every method { stay_retired(old @frames, @frames) }
 
   // An address always means the same page.
-  claim every method except [task] { @page_size() == old @page_size() }
+  claim every method { @page_size() == old @page_size() }
 
   // A halt leaves no task running, and its record stays the last until the reboot.
   claim every pub method {

@@ -98,8 +98,8 @@ fn Kernel.allocate(edit self, owner: Owner, need: Need) -> Room {
 fn Kernel.is_still_needed(self, need: Need) -> Bool {
   match need {
     :kernel => true
-    :access(task) => @task(task).status is :running
-    :own_copy(task, link) => @task(task).status is :running and not @users.is_alone(link)
+    :access(task) => @tasks[Int(task)].status is :running
+    :own_copy(task, link) => @tasks[Int(task)].status is :running and not @users.is_alone(link)
     :move(frame) => @owners[Int(frame)] is not :nobody
   }
 }
