@@ -113,6 +113,12 @@ fn Need.moving(self) -> Frame? {
 // The tasks that a write-back ends may free any frame, so `release` has to know of the need.
 fn Kernel.write_back_for(edit self, need: Need, page: FilePage) {
   require @cached_frame(page) != need.moving()
+  claim @only_write_backs_harm(old self)
+  claim if (old self).is_consistent() {
+    @has_made_room(old self, but: none)
+      and @keeps_owners(old self, but: (old self).cache_of(page))
+      and every other: FilePage { other == page or @block_of(other) == (old self).block_of(other) }
+  }
 
   @need = need
   @write_back(page, :write_back)
