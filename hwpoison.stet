@@ -12,8 +12,15 @@ import ./core/pages { Pages }
 import ./core/policy
 import ./core/ram { Ram }
 
-part kernel/access, kernel/allocation, kernel/files, kernel/incidents, kernel/rebooting
-part kernel/recovery, kernel/regions, kernel/saving, kernel/tasks
+// Finding a damaged page's users, and recovering.
+part kernel/reverse_links, kernel/recovery, kernel/incidents, kernel/rebooting
+
+// Tasks and their memory.
+part kernel/tasks, kernel/mapping, kernel/regions, kernel/page_tables, kernel/host_memory
+part kernel/access
+
+// Frames and files.
+part kernel/allocation, kernel/files, kernel/saving
 
 // The terms that the claims use, and the lemmas behind their proofs. None of these is compiled.
 part rules/changes
@@ -176,12 +183,6 @@ spec fn stay_retired(before: Frames, after: Frames) -> Bool {
 }
 
 type Owner = nobody | kernel | anonymous | file(FilePage)
-
-type User { task: TaskId, page: Int }
-
-fn no_users(frame_count: Size) -> Chains<User> {
-  Chains<User>.new(frame_count, User { task: 0, page: 0 })
-}
 
 pub type Error =
   // The task touched a lost page, or was ended for one that its call found.

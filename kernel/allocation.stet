@@ -117,7 +117,9 @@ fn Kernel.write_back_for(edit self, need: Need, page: FilePage) {
   claim if (old self).is_consistent() {
     @has_made_room(old self, but: none)
       and @keeps_owners(old self, but: (old self).cache_of(page))
-      and every other: FilePage { other == page or @block_of(other) == (old self).block_of(other) }
+      and every other: FilePage {
+        other == page or @block_of(other) == (old self).block_of(other)
+      }
   }
 
   @need = need

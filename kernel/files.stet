@@ -33,17 +33,6 @@ pub fn Kernel.create_file(edit self, contents: [u8]) -> FileId fails Error {
   FileId(@files.size - 1)
 }
 
-// Maps a whole file, and returns its address. Each page is read in when it's first touched.
-pub fn Kernel.map_file(edit self, task: TaskId, file: FileId, sharing: Sharing) -> Int fails Error {
-  claim if succeeds and (old self).is_valid() {
-    @has_mapped(old self, task, result, @files[Int(file)].blocks.size, :file(file, sharing))
-  }
-
-  @check_running(task)
-  @check_file(file)
-  @add_region(task, @files[Int(file)].blocks.size, :file(file, sharing))
-}
-
 // Writes a file's changes to disk, which makes its pages clean again. If any of its pages was lost
 // in memory, it writes the others and then fails, each time that it's called. It doesn't report a
 // page that's only unreadable on disk.
