@@ -17,7 +17,7 @@ part kernel/reverse_links, kernel/recovery, kernel/incidents, kernel/rebooting
 
 // Tasks and their memory.
 part kernel/tasks, kernel/mapping, kernel/regions, kernel/page_tables, kernel/host_memory
-part kernel/access
+part kernel/access, kernel/faults, kernel/private_copies, kernel/restoring
 
 // Frames and files.
 part kernel/allocation, kernel/files, kernel/saving
