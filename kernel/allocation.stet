@@ -37,8 +37,7 @@ pub fn Kernel.free_kernel_frame(edit self, frame: Frame) fails Error {
 
 // Returns a frame for a task's access, or fails as that access should.
 fn Kernel.allocate_for(edit self, task: TaskId, owner: Owner) -> Frame {
-  claim @only_write_backs_harm(old self)
-  claim if fails :data_lost(id) { @is_killed(task, id) }
+  claim @is_fair_call(old self, task, if fails error { error } else { none })
   claim if fails and (old self).is_consistent() { @has_made_room(old self, but: none) }
   claim if succeeds and (old self).is_consistent() {
     @has_made_room(old self, but: result) and @owner(result) == owner and @is_vacant(result)

@@ -34,7 +34,7 @@ fn Kernel.touch(edit self, user: User, region: Region) -> View {
       and (fails or (@can_touch(user, region) and @is_view(result, user, region)))
   }
 
-  claim if (old self).can_touch(user, region) { @is_fair_touch(old self, user) }
+  claim @is_fair_touch(old self, user, region, if fails error { error } else { none })
   claim if fails :data_lost(id) { @is_killed(user.task, id) }
 
   view = @view(user, region)
@@ -68,12 +68,7 @@ fn Kernel.frame_to_read(edit self, user: User, region: Region) -> Frame? {
     }
   }
 
-  claim if is_ready { @is_fair_touch(old self, user) }
-  claim if is_ready and fails :data_lost(id) {
-    (old self).has_lost(user) or @is_killed(user.task, id)
-  }
-
-  claim @heeds_policies(old self, toucher: user.task)
+  claim @is_fair_touch(old self, user, region, if fails error { error } else { none })
 
   match @touch(user, region) {
     :mapped(mapping) => mapping.frame
@@ -89,14 +84,8 @@ fn Kernel.frame_to_write(edit self, user: User, region: Region) -> Frame {
 
   claim if is_ready and fails { @preserves(old self) }
   claim if is_ready and succeeds { @is_writable(result, old self, user, region) }
-  claim if is_ready { @is_fair_touch(old self, user) }
-  claim if is_ready and fails :data_lost(id) {
-    (old self).has_lost(user) or @is_killed(user.task, id)
-  }
-
-  claim @heeds_policies(old self, toucher: user.task)
-
   claim if fails { @unsaved.item_count <= old @unsaved.item_count }
+  claim @is_fair_touch(old self, user, region, if fails error { error } else { none })
 
   match @touch(user, region) {
     :mapped(mapping) => match @owners[Int(mapping.frame)] {
@@ -123,11 +112,7 @@ fn Kernel.map_cached(edit self, user: User, page: FilePage) -> Frame {
     @preserves(old self) and (fails or (@cache_of(page) == result and @is_running(user.task)))
   }
 
-  claim @only_write_backs_harm(old self)
-  claim if fails :data_lost(id) { @is_killed(user.task, id) }
-  claim if (old self).is_valid() and (old self).is_running(user.task) {
-    @spares_the_whole(old self)
-  }
+  claim @is_fair_call(old self, user.task, if fails error { error } else { none })
 
   frame = @cache(user.task, page)
   @connect(user, frame)

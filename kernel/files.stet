@@ -193,13 +193,11 @@ fn Kernel.move_unsaved(edit self, page: FilePage, frame: Frame) {
 fn Kernel.cache(edit self, task: TaskId, page: FilePage) -> Frame {
   claim if (old self).is_valid() and (old self).is_running(task) {
     @preserves(old self)
-      and @spares_the_whole(old self)
       and @has_no_new_entry(old self)
       and (fails or (@cache_of(page) == result and @is_running(task)))
   }
 
-  claim @only_write_backs_harm(old self)
-  claim if fails :data_lost(id) { @is_killed(task, id) }
+  claim @is_fair_call(old self, task, if fails error { error } else { none })
 
   if @cached_frame(page) is some(frame) { return frame }
   frame = @allocate_for(task, :file(page))
