@@ -118,7 +118,7 @@ pub type Kernel {
 
   // The kernel is never given a destroyed frame, which would halt it later.
   claim every method except [inject_failure, inject_silent_failure] {
-    if (old self).has_its_own_pages() { @has_its_own_pages() }
+    if (old self).has_no_destroyed_kernel_frame() { @has_no_destroyed_kernel_frame() }
   }
 
   // A task that's killed or halted is among the victims of the incident that its status names.
@@ -223,7 +223,7 @@ Error is Shown {
 }
 
 pub fn Kernel.new(frame_count: FrameCount, page_size: PageSize = 4096) -> Kernel {
-  claim result.is_valid() and result.has_its_own_pages() and result.names_the_stopped()
+  claim result.is_valid() and result.has_no_destroyed_kernel_frame() and result.names_the_stopped()
   claim result.queues_match() and result.unsaved_limit is none and result.need is none
   claim result.is_up_or_stopped()
 

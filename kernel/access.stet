@@ -47,7 +47,7 @@ pub fn Kernel.read_into(edit self, task: TaskId, address: Int, edit buffer: [u8]
     }
 
     piece = @piece_at(address + done, buffer.size - done)
-    proof intact_has_not_lost(old self, task, address + done, piece)
+    proof intact_lacks_no_data(old self, task, address + done, piece)
     prove if (old self).is_valid() { @can_touch(User { task, page: piece.page }, region) }
     @read_piece(
       User { task, page: piece.page },
@@ -110,7 +110,7 @@ pub fn Kernel.write(edit self, task: TaskId, address: Int, bytes: [u8]) fails Er
 
     piece = @piece_at(address + done, bytes.size - done)
     user = User { task, page: piece.page }
-    proof intact_has_not_lost(old self, task, address + done, piece)
+    proof intact_lacks_no_data(old self, task, address + done, piece)
     prove if (old self).is_valid() { @can_touch(user, region) }
     spec before = self
     @write_piece(user, region, piece.offset, bytes[done..done + piece.size])
@@ -167,7 +167,7 @@ fn Kernel.read_piece(edit self, user: User, region: Region, start: Int, edit tar
       and every at, byte in target { (old self).task_byte(user, start + at) == byte }
   }
 
-  claim if is_ready and succeeds and target.size > 0 { not (old self).has_lost(user) }
+  claim if is_ready and succeeds and target.size > 0 { not (old self).lacks_data(user) }
   claim @is_fair_touch(old self, user, region, if fails error { error } else { none })
 
   if @frame_to_read(user, region) is some(frame) {

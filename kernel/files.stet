@@ -38,7 +38,7 @@ pub fn Kernel.create_file(edit self, contents: [u8]) -> FileId fails Error {
 // page that's only unreadable on disk.
 pub fn Kernel.sync(edit self, file: FileId) fails Error {
   claim if (old self).is_valid() and not old @is_halted {
-    every index: Int { @is_saved(FilePage { file, index }) }
+    every index: Int { @has_nothing_to_save(FilePage { file, index }) }
   }
 
   // It never reports success for a file that lost a page in memory.
@@ -52,7 +52,8 @@ pub fn Kernel.sync(edit self, file: FileId) fails Error {
     invariant if (old self).is_valid() { @preserves(old self) and @spares_the_whole(old self) }
     invariant if (old self).is_valid() {
       every it: Int {
-        index <= it < (old @files)[Int(file)].blocks.size or @is_saved(FilePage { file, index: it })
+        index <= it < (old @files)[Int(file)].blocks.size
+          or @has_nothing_to_save(FilePage { file, index: it })
       }
     }
 
@@ -82,7 +83,7 @@ pub fn Kernel.lost_pages(self, file: FileId) -> List<Int> fails Error {
   claim if 0 <= Int(file) < @files.size { succeeds } else { fails :no_such_file }
   claim if succeeds {
     (every at in 1..result.size { result[at - 1] < result[at] }) and every index: Int {
-      result.has(index) == @is_known_lost(FilePage { file, index })
+      result.has(index) == @needs_restoring(FilePage { file, index })
     }
   }
 

@@ -171,7 +171,7 @@ spec fn Write.byte(self, page: Int, offset: Int, count: Int) -> u8? {
 }
 
 // Whether a file's page has a sound copy on disk, unless it has none anywhere.
-spec fn Kernel.is_saved(self, page: FilePage) -> Bool {
+spec fn Kernel.has_nothing_to_save(self, page: FilePage) -> Bool {
   @is_backed(page) or @file_byte(page, 0) is none
 }
 
