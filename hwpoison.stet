@@ -22,14 +22,11 @@ part kernel/access, kernel/faults, kernel/private_copies, kernel/restoring
 // Frames and files.
 part kernel/allocation, kernel/files, kernel/saving
 
-// The terms that the claims use, and the lemmas behind their proofs. None of these is compiled.
-part rules/changes
-part rules/consistency
-part rules/data
-part rules/harm
-part rules/room
-part proofs/access
-part proofs/recovery
+// The terms that the public claims rest on. Neither these nor the proofs are compiled.
+part rules/changes, rules/consistency, rules/data, rules/harm, rules/room
+
+// Lemmas, and the terms that only private functions' claims and the steps of proofs use.
+part proofs/access, proofs/recovery
 
 pub type Frame = frames.Frame
 pub type FrameCount = frames.FrameCount
@@ -155,6 +152,7 @@ pub type Kernel {
     if fails :out_of_memory and (old self).queues_match() { @is_full(but: none) }
   }
 
+  // Nobody is left waiting for a frame between calls.
   claim every method { @need is none or @need == old @need }
 
   // A record never changes what it says was found, or how.
