@@ -3,7 +3,7 @@
 // The model has no cache, sharing or reverse links. It keeps a separate value for each page of each
 // task, and finds a frame's users the slow way, by asking about every one of those pages.
 import hwpoison { Error, FileId, FilePage, Frame, Harm, Incident, Kernel, Policy, Sharing }
-import hwpoison { Contents, Discovery, IncidentId, Signal, Status, TaskId }
+import hwpoison { Contents, Damage, Decision, Discovery, IncidentId, Signal, Status, TaskId }
 import random
 import ./helpers { counts, dies_at_once }
 
@@ -26,6 +26,20 @@ type Task {
 type Block { page: FilePage, data: Data, is_backed: Bool = true, is_changed: Bool = false }
 type User { task: Int, address: Int }
 
+// What the current step does that can come upon a damaged page that's in use.
+type Cause = touch(TaskId) | report | scrub | sync | meeting_limit | other
+
+// How a record would say that the step found damage, apart from by a write-back.
+fn Cause.discovery(self) -> Discovery? {
+  match self {
+    :touch(task) => :touch(task)
+    :report => :report
+    :scrub => :scrub
+    :sync => :sync
+    :meeting_limit | :other => none
+  }
+}
+
 type World {
   kernel: Kernel,
   frame_count: Size,
@@ -41,7 +55,7 @@ type World {
   destroyed: Set<Frame> = Set(),
   retired: Set<Frame> = Set(),
   victims: List<Map<TaskId, Harm>> = [],
-  cause: Discovery? = none,    // How the current step can come upon a damaged page that's in use.
+  cause: Cause = :other,
   overwritten: Frame? = none,  // The frame of the task's own page that the current step writes.
 
   // These are as they were before the current step.
@@ -65,84 +79,87 @@ fn World.new(seed: Int, frame_count: Size) -> World {
   World { kernel, frame_count, files, rng: random.new(seed), blocks }
 }
 
-fn run(seed: Int, frame_count: Size) -> List<Incident> {
-  var world = World.new(seed, frame_count)
-  for _ in 0..250 {
-    world.step()
-    world.check()
-    world.reboot()
+// Checks the kernel after each step, and reboots it if it has halted. Each task's signals are
+// checked at the end.
+fn World.run(edit self, step_count: Int, step: fn(edit World)) {
+  for _ in 0..step_count {
+    step(edit self)
+    @check()
+    @reboot()
   }
 
-  for task in world.running() { world.take_signals(task) }
+  for task in @running() { @take_signals(task) }
+}
 
+fn run_at_random(seed: Int, frame_count: Size) -> List<Incident> {
+  var world = World.new(seed, frame_count)
+  world.run(250, (edit it) => it.step())
   world.kernel.incidents
 }
 
 // Random damage seldom halts a machine, so this often destroys a frame of the kernel's own.
 fn run_with_halts(seed: Int, frame_count: Size) -> List<Incident> {
   var world = World.new(seed, frame_count)
-  for _ in 0..250 {
-    if world.rng.chance(0.96) {
-      world.step()
-    } else if world.held.last() is some(frame) {
-      world.report_failure(frame)
+  world.run(250, (edit it) => {
+    if it.rng.chance(0.96) {
+      it.step()
+    } else if it.held.last() is some(frame) {
+      it.report_failure(frame)
     } else {
-      world.hold_or_free()
+      it.hold_or_free()
     }
-
-    world.check()
-    world.reboot()
-  }
+  })
 
   world.kernel.incidents
 }
 
-// Random damage is seldom in a write-back's way. So after each step, this destroys the oldest
-// unsaved page in a copy of the world, and carries on there for a moment. Returns those copies' new
-// records.
+// Random damage is seldom in a write-back's way, so this has an ambush between every two steps.
+// Returns the ambushes' records.
 fn run_with_ambushes(seed: Int, frame_count: Size) -> List<Incident> {
   var world = World.new(seed, frame_count), incidents = List<Incident>()
-  for _ in 0..100 {
-    world.step()
-    world.check()
-    world.reboot()
-    frame = world.cached(world.unsaved.first() else continue) else panic("it's in memory")
-
-    var other = copy world
-    other.fail_silently(frame)
-    other.check()
-    target = Frame(u32(other.rng.below(frame_count)))
-    match other.rng.below(4) {
-      0 => other.report_weakness(target)
-      1 => other.report_failure(target)
-      else => other.step()
-    }
-
-    other.check()
-    for task in other.running() { other.take_signals(task) }
-    incidents.extend(other.kernel.incidents[world.kernel.incidents.size..])
-  }
+  world.run(101, (edit it) => {
+    incidents.extend(it.ambush())
+    it.step()
+  })
 
   incidents
+}
+
+// Destroys the oldest unsaved page in a copy of the world, and takes one step there. Returns that
+// copy's new records.
+fn World.ambush(self) -> List<Incident> {
+  oldest = @unsaved.first() else return []
+  var other = copy self
+  other.fail_silently(@cached(oldest) else panic("it's in memory"))
+  other.check()
+  other.run(1, (edit it) => {
+    target = Frame(u32(it.rng.below(@frame_count)))
+    match it.rng.below(4) {
+      0 => it.report_weakness(target)
+      1 => it.report_failure(target)
+      else => it.step()
+    }
+  })
+
+  copy other.kernel.incidents[@kernel.incidents.size..]
 }
 
 // Random runs seldom have a write-back end a task that shares the page being written. So this fills
 // memory with unsaved pages, destroys some, and has tasks write the pages that they were forked
 // with.
-fn run_with_crowded_forks(seed: Int, frame_count: Size) {
+fn run_with_crowded_forks(seed: Int, frame_count: Size) -> List<Incident> {
   var world = World.new(seed, frame_count)
   world.spawn()
   for _ in 0..2 { world.map(0) }
-  for _ in 0..2 * frame_count {
-    task = world.rng.below(world.tasks.size)
-    if world.tasks.size < 3 and world.rng.chance(0.3) {
-      world.fork(task)
+  page_count = 3 * file_page_count
+  world.run(2 * frame_count, (edit it) => {
+    task = it.rng.below(it.tasks.size)
+    if it.tasks.size < 3 and it.rng.chance(0.3) {
+      it.fork(task)
     } else {
-      _ = world.write(task, world.rng.below(3 * file_page_count), "x")
+      _ = it.write(task, it.rng.below(page_count), "x")
     }
-
-    world.check()
-  }
+  })
 
   for task in world.running() {
     if world.rng.chance(0.7) { world.set_policy(task, dies_at_once) }
@@ -154,13 +171,13 @@ fn run_with_crowded_forks(seed: Int, frame_count: Size) {
   }
 
   world.check()
-  for _ in 0..10 {
-    task = world.rng.choice(world.running()) else break
-    at = world.rng.below(3 * file_page_count)
-    if world.own_frame(task, at) is none { continue }
-    _ = world.write(task, at, "y")
-    world.check()
-  }
+  world.run(10, (edit it) => {
+    task = it.rng.choice(it.running()) else return
+    at = it.rng.below(page_count)
+    if it.own_frame(task, at) is not none { _ = it.write(task, at, "y") }
+  })
+
+  world.kernel.incidents
 }
 
 fn World.step(edit self) {
@@ -189,7 +206,7 @@ fn World.step(edit self) {
     27 => @take_signals(task)
     28 => {
       @limit = if @rng.chance(0.5) { none } else { @rng.below(4) }
-      @cause = :write_back
+      @cause = :meeting_limit
       @kernel.set_unsaved_limit(@limit)
     }
     else => if not @tasks[task].pages.is_empty() {
@@ -331,8 +348,7 @@ fn World.write(edit self, task: Int, at: Int, bytes: [u8]) -> Error? {
   @cause = :touch(TaskId(task))
   address = @tasks[task].pages[at].address
   @overwritten = @own_frame(task, at)
-  var failure: Error? = none
-  @kernel.write(TaskId(task), address, bytes) catch error { failure = error }
+  failure = failure_of(() => @kernel.write(TaskId(task), address, bytes))
 
   // A task's own page is copied just if another task is left to use the original.
   if failure is none and @overwritten is some(frame) {
@@ -364,44 +380,63 @@ fn World.has_stored(self, failure: Error?) -> Bool {
   failure is none or (failure is some(:data_lost(_)) and not @is_making_room())
 }
 
-// A read of the rest of a region has to end just as reading it a page at a time does.
+// Reads the rest of a region.
 fn World.read_across(edit self, task: Int, from: Int) {
-  count = file_page_count - from % file_page_count
-  var twin = copy @kernel, twin_failure: Error? = none
-  var buffer = List.filled(2 * count, u8('?')), expected = copy buffer
-  twin.read_into(TaskId(task), @tasks[task].pages[from].address, edit buffer) catch error {
-    twin_failure = error
-  }
+  var buffer = List.filled(2 * pages_left(from), u8('?')), expected = copy buffer
+  @access_across(
+    task,
+    from,
+    (edit kernel, address) => kernel.read_into(TaskId(task), address, edit buffer),
+    (edit world, done) => {
+      failure = world.read(task, from + done)
+      if failure is none and world.data(task, from + done) is :good(bytes) {
+        expected[2 * done..][..2].copy_from(bytes)
+      }
 
-  var failure: Error? = none
-  for done in 0..count {
-    failure = @read(task, from + done)
-    if failure is not none { break }
-    if @data(task, from + done) is :good(bytes) { expected[2 * done..][..2].copy_from(bytes) }
-    @check()
-  }
+      failure
+    },
+  )
 
-  expect twin_failure == failure and buffer == expected
-  @kernel = twin  // The run goes on with it, so any other difference shows too.
+  expect buffer == expected
 }
 
+// Writes the rest of a region, apart from its last byte.
 fn World.write_across(edit self, task: Int, from: Int) {
-  count = file_page_count - from % file_page_count
-  bytes = @rng.bytes(2 * count - 1)
-  var twin = copy @kernel, twin_failure: Error? = none
-  twin.write(TaskId(task), @tasks[task].pages[from].address, bytes) catch error {
-    twin_failure = error
-  }
+  bytes = @rng.bytes(2 * pages_left(from) - 1)
+  @access_across(
+    task,
+    from,
+    (edit kernel, address) => kernel.write(TaskId(task), address, bytes),
+    (edit world, done) => world.write(task, from + done, bytes[2 * done..].first_items(2)),
+  )
+}
 
-  var failure: Error? = none
-  for done in 0..count {
-    failure = @write(task, from + done, bytes[2 * done..].first_items(2))
+// An access to the rest of a region has to end just as making it a page at a time does.
+fn World.access_across(
+  edit self,
+  task: Int,
+  from: Int,
+  at_once: fn(edit Kernel, Int) fails Error,
+  one_page: fn(edit World, Int) -> Error?,
+) {
+  var twin = copy @kernel, failure: Error? = none
+  twin_failure = failure_of(() => at_once(edit twin, @tasks[task].pages[from].address))
+  for done in 0..pages_left(from) {
+    failure = one_page(edit self, done)
     if failure is not none { break }
     @check()
   }
 
   expect twin_failure == failure
-  @kernel = twin
+  @kernel = twin  // The run goes on with it, so any other difference shows too.
+}
+
+// How many pages there are from one of a task's pages to the end of its region.
+fn pages_left(from: Int) -> Int { file_page_count - from % file_page_count }
+
+fn failure_of(call: fn() fails Error) -> Error? {
+  call() catch error { return error }
+  none
 }
 
 fn World.is_known_lost(self, data: Data) -> Bool {
@@ -415,11 +450,7 @@ fn World.is_known_lost(self, data: Data) -> Bool {
 fn World.restore(edit self, task: Int, at: Int) {
   is_known_lost = @is_known_lost(@data(task, at))
   bytes = [u8(@rng.below(256)), u8(@rng.below(256))]
-  var failure: Error? = none
-  @kernel.restore(TaskId(task), @tasks[task].pages[at].address, bytes) catch error {
-    failure = error
-  }
-
+  failure = failure_of(() => @kernel.restore(TaskId(task), @tasks[task].pages[at].address, bytes))
   expect (failure == :not_lost) == not is_known_lost
   if @has_stored(failure) { @store(task, at, bytes) }
   if is_known_lost and failure is some(error) { @check_cut_short(task, error) }
@@ -470,7 +501,7 @@ fn World.spoil_disk(edit self, index: Int) {
   }
 
   @blocks[index].is_backed = false
-  @cause = :write_back
+  @cause = :meeting_limit
   @kernel.inject_disk_failure(@blocks[index].page)
 }
 
@@ -600,7 +631,7 @@ fn World.follow_write_backs(edit self) {
     } else {
       @save(index)
       expect (@cached(index) is none) == is_for_room
-      is_for_room = @cause is some(:scrub)
+      is_for_room = @cause is :scrub
     }
   }
 
@@ -610,8 +641,8 @@ fn World.follow_write_backs(edit self) {
 // Whether the current step's write-backs are for room, and not to meet the limit.
 fn World.is_making_room(self) -> Bool {
   match @cause {
-    some(:scrub) => true
-    some(:write_back) => false
+    :scrub => true
+    :meeting_limit => false
     else => @room.all(frame => @damaged.has(frame))
   }
 }
@@ -620,9 +651,9 @@ fn World.is_making_room(self) -> Bool {
 fn World.still_needs_room(self, ended: Set<Int>) -> Bool {
   first = @kernel.incidents[@victims.size]
   match @cause {
-    some(:report) if first.contents is :anonymous =>
+    :report if first.contents is :anonymous =>
       @running_users(first.frame).any(user => not ended.has(user.task))
-    some(:touch(task)) if first.contents is not :clean_file => {
+    :touch(task) if first.contents is not :clean_file => {
       if ended.has(Int(task)) { return false }
       original = @overwritten else return true
       @running_users(original).count(user => not ended.has(user.task)) > 1
@@ -681,7 +712,7 @@ fn World.check_details(self, incident: Incident) {
   frame = incident.frame
   users = @running_users(frame)
   block = @cache.get(frame)
-  expect incident.discovery == @cause or incident.discovery is :write_back
+  expect incident.discovery == @cause.discovery() or incident.discovery is :write_back
   expect incident.file_page == block?.page
   staying = users.count(user => not @is_ended_for_room(user.task, incident))
   expect incident.mappings == if incident.decision is :watch { 0 } else { staying }
@@ -719,7 +750,7 @@ fn World.running_users(self, frame: Frame) -> List<User> {
 fn World.check(edit self) {
   @check_records()
   if not @kernel.is_halted { @check_frames() }
-  @cause = none
+  @cause = :other
   @overwritten = none
 }
 
@@ -758,48 +789,57 @@ fn World.check_frames(edit self) {
   })
 }
 
-test "the kernel agrees with the model" (seed: u32) { _ = run(seed, frame_count: 14) }
-
-test "it also does with almost no memory, or with plenty" (seed: u32) {
-  _ = run(seed, frame_count: each(1, 2, 3, 5, 40))
+test "the kernel agrees with the model on random runs" (seed: u32) {
+  _ = run_at_random(seed, frame_count: 14)
 }
 
-test "those runs reach every decision, discovery and kind of page" {
+test "the kernel agrees with the model with almost no memory, or with plenty" (seed: u32) {
+  _ = run_at_random(seed, frame_count: each(1, 2, 3, 5, 40))
+}
+
+test "the model's random runs reach every decision, discovery and kind of damaged page" {
   set_time_limit(120s)
-  var seen = Set<Text>()
+  var decisions = Set<Decision>(), pages = Set<(Contents, Damage)>(), discoveries = Set<Discovery>()
   for seed in 0..400 {
-    for incident in run(seed, frame_count: 14) + run(seed, frame_count: 3) {
-      seen.add("decision {incident.decision.name}")
-      seen.add("{incident.contents.name} {incident.damage.name}")
-      seen.add(if incident.discovery is :touch(_) { "touch" } else { "{incident.discovery}" })
+    for incident in run_at_random(seed, frame_count: 14) + run_at_random(seed, frame_count: 3) {
+      decisions.add(incident.decision)
+      pages.add((incident.contents, incident.damage))
+
+      // Any task's touch will do.
+      discoveries.add(if incident.discovery is :touch(_) { :touch(0) } else { incident.discovery })
     }
   }
 
-  expect seen.size == 9 + 7 * 2 + 7
+  expect decisions == Set.of(Decision.all)
+  expect pages.size == Contents.all.size * Damage.all.size
+  expect discoveries
+    == Set.of([Discovery.report, :scrub, :touch(0), :sync, :allocation, :release, :write_back])
 }
 
-test "it also does when a write-back is about to find a destroyed frame" (seed: u32) {
+test "the kernel agrees with the model when a write-back finds a destroyed frame" (seed: u32) {
   _ = run_with_ambushes(seed, frame_count: each(2, 3, 5, 9))
 }
 
-test "those runs reach a task's own page whose users are all ended in making room for it" {
+test "the model's ambushes reach a task's own page whose users are all ended in making room for it" {
   expect List.filled_by(200, seed => seed).any(seed => {
     run_with_ambushes(seed, frame_count: 3)
       .any(it => it.contents is :anonymous and it.decision is :retire)
   })
 }
 
-test "it also does when making room for a copy ends the tasks that shared the page" (seed: u32) {
+test "the kernel agrees with the model when room for a copy ends the page's other users" (
+  seed: u32,
+) {
   for offset in 0..20 {
-    run_with_crowded_forks(Int(seed) + offset, frame_count: 3 + offset % 4)
+    _ = run_with_crowded_forks(Int(seed) + offset, frame_count: 3 + offset % 4)
   }
 }
 
-test "it also does through halts and reboots" (seed: u32) {
+test "the kernel agrees with the model through halts and reboots" (seed: u32) {
   _ = run_with_halts(seed, frame_count: each(2, 5, 14, 40))
 }
 
-test "those runs reach a second halt, and a later task that touches a page lost in a halt" {
+test "the model's halts reach a second halt, and a later task that touches a page lost in one" {
   expect List.filled_by(20, seed => seed).any(seed => {
     halts = run_with_halts(seed, frame_count: 14).filter(it => it.decision is :halt)
     halts.size > 1 and halts.any(it => it.victims.any((_, harm) => harm is not :halted))
