@@ -2,7 +2,8 @@
 import hwpoison { Frame, Incident, Policy }
 import random
 import ../helpers { dies_at_once }
-import ./world { Source, World, file_page_count, pages_left }
+import ./prediction { Source, file_page_count }
+import ./world { World, pages_left }
 
 type Workload { world: World, rng: random.Rng }
 
@@ -19,7 +20,7 @@ fn Workload.run(edit self, step_count: Int, step: fn(edit Workload)) {
     @world.reboot()
   }
 
-  for task in @world.running() { @world.take_signals(task) }
+  for task in @world.model.running() { @world.take_signals(task) }
 }
 
 pub fn run_at_random(seed: Int, frame_count: Size) -> List<Incident> {
@@ -34,7 +35,7 @@ pub fn run_with_halts(seed: Int, frame_count: Size) -> List<Incident> {
   load.run(250, (edit it) => {
     if it.rng.chance(0.96) {
       it.step()
-    } else if it.world.held.last() is some(frame) {
+    } else if it.world.model.held.last() is some(frame) {
       it.world.report_failure(frame)
     } else {
       it.world.hold_or_free()
@@ -59,7 +60,7 @@ pub fn run_with_ambushes(seed: Int, frame_count: Size) -> List<Incident> {
 // Destroys the oldest unsaved page in a copy of the world, and takes one step there. Returns that
 // copy's new records.
 fn Workload.ambush(self) -> List<Incident> {
-  oldest = @world.unsaved.first() else return []
+  oldest = @world.model.unsaved.first() else return []
   var other = copy self
   other.world.fail_silently(@world.cached(oldest) else panic("it's in memory"))
   other.world.check()
@@ -84,26 +85,26 @@ pub fn run_with_crowded_forks(seed: Int, frame_count: Size) -> List<Incident> {
   for _ in 0..2 { load.map(0) }
   page_count = 3 * file_page_count
   load.run(2 * frame_count, (edit it) => {
-    task = it.rng.below(it.world.tasks.size)
-    if it.world.tasks.size < 3 and it.rng.chance(0.3) {
+    task = it.rng.below(it.world.model.tasks.size)
+    if it.world.model.tasks.size < 3 and it.rng.chance(0.3) {
       it.fork(task)
     } else {
       _ = it.world.write(task, it.rng.below(page_count), "x")
     }
   })
 
-  for task in load.world.running() {
+  for task in load.world.model.running() {
     if load.rng.chance(0.7) { load.world.set_policy(task, dies_at_once) }
   }
 
-  for index in copy load.world.unsaved {
+  for index in copy load.world.model.unsaved {
     frame = load.world.cached(index) else panic("it's in memory")
     if load.rng.chance(0.7) { load.world.fail_silently(frame) }
   }
 
   load.world.check()
   load.run(10, (edit it) => {
-    task = it.rng.choice(it.world.running()) else return
+    task = it.rng.choice(it.world.model.running()) else return
     at = it.rng.below(page_count)
     if it.world.own_frame(task, at) is not none { _ = it.world.write(task, at, "y") }
   })
@@ -113,9 +114,9 @@ pub fn run_with_crowded_forks(seed: Int, frame_count: Size) -> List<Incident> {
 
 // Makes any one call.
 fn Workload.step(edit self) {
-  running = @world.running()
+  running = @world.model.running()
   task = @rng.choice(running) else return @spawn()
-  page_count = @world.tasks[task].pages.size
+  page_count = @world.model.tasks[task].pages.size
   frame = @any_frame()
   match @rng.below(100) {
     0..=1 => @spawn()
@@ -123,8 +124,8 @@ fn Workload.step(edit self) {
     7..=8 => @world.exit(task)
     9..=13 => if page_count < 10 { @map(task) } else { @world.unmap(task) }
     14 => @world.unmap(task)
-    15..=17 => @world.sync(@world.files[@rng.below(@world.files.size)])
-    18 => @world.spoil_disk(@rng.below(@world.blocks.size))
+    15..=17 => @world.sync(@world.model.files[@rng.below(@world.model.files.size)])
+    18 => @world.spoil_disk(@rng.below(@world.model.blocks.size))
     19..=20 => @world.report_failure(frame)
     21..=22 => @world.fail_silently(frame)
     23..=24 => @world.report_weakness(frame)
@@ -159,7 +160,7 @@ fn Workload.map(edit self, task: Int) {
     :private_file
   }
 
-  @world.map(task, source, @rng.below(@world.files.size))
+  @world.map(task, source, @rng.below(@world.model.files.size))
 }
 
 fn Workload.any_policy(edit self) -> Policy {
@@ -169,6 +170,6 @@ fn Workload.any_policy(edit self) -> Policy {
   }
 }
 
-fn Workload.any_frame(edit self) -> Frame { Frame(u32(@rng.below(@world.frame_count))) }
+fn Workload.any_frame(edit self) -> Frame { Frame(u32(@rng.below(@world.model.frame_count))) }
 
 fn Workload.any_byte(edit self) -> u8 { u8(@rng.below(256)) }
