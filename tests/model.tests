@@ -1,6 +1,8 @@
-// Runs random workloads and faults against a plain model of what each task should see. In model/,
-// workload.tests draws the calls, prediction.tests says what they should do, and world.tests makes
-// each one and checks its answer.
+// Runs random workloads and faults against a plain model of what each task should see. In model/:
+// - workload.tests draws the calls.
+// - prediction.tests says what they should do.
+// - world.tests makes each one, and checks its answer and the kernel's state.
+// - records.tests checks the write-backs and the incidents that it brings about.
 import hwpoison { Contents, Damage, Decision, Discovery }
 import ./model/workload { run_at_random, run_with_ambushes, run_with_crowded_forks, run_with_halts }
 

@@ -1,9 +1,8 @@
 // Makes each call on a kernel and on the model, and checks that they agree.
-import hwpoison {
-  Contents, Error, FileId, FilePage, Frame, Incident, IncidentId, Kernel, Policy, Signal, TaskId,
-}
-import ../helpers { counts, dies_at_once }
+import hwpoison { Error, FileId, Frame, Kernel, Policy, Signal, TaskId }
+import ../helpers { counts }
 import ./prediction { Data, Model, Source, Task, User, file_contents, file_page_count }
+import ./records { catch_up }
 
 pub data World { kernel: Kernel, model: Model }
 
@@ -283,7 +282,7 @@ fn World.check_refusal(edit self, task: Int, at: Int, error: Error) {
       :data_lost(id) = error else panic("a lost page failed with: {error}")
       expect @kernel.incident(id) is some(incident) and incident.frame == frame
       is_finder = Int(id) >= @model.victims.size
-      @follow_new_incidents()
+      catch_up(edit @model, @kernel)
       @model.signal(task, Int(id))
 
       // Whoever finds a loss has an immediate signal for that page, whatever it had touched before.
@@ -297,7 +296,7 @@ fn World.check_refusal(edit self, task: Int, at: Int, error: Error) {
 
 // A call that touches no lost page only fails for lack of room, or if a write-back ends its task.
 fn World.check_cut_short(edit self, task: Int, error: Error) {
-  @follow_new_incidents()
+  catch_up(edit @model, @kernel)
   if @model.tasks[task].status is :killed(id) {
     expect error == :data_lost(id) and @kernel.incidents[Int(id)].discovery == :write_back
   } else {
@@ -315,143 +314,6 @@ fn World.check_no_room(self) {
   for index in 0..@model.blocks.size { expect @cached(index) is none }
 }
 
-// Each write-back takes the oldest unsaved page, and is only made for room or to meet the limit.
-fn World.follow_write_backs(edit self) {
-  var found = Deque<Frame>(), moving = List<FilePage>()
-  for incident in @kernel.incidents[@model.victims.size..] {
-    if incident.discovery is :write_back {
-      found.push_back(incident.frame)
-    } else if incident.decision is :signal {
-      @model.unsaved =
-        @model.unsaved.filter(index => @model.blocks[index].data != :destroyed(incident.frame))
-    } else if incident.file_page is some(page) {
-      moving.push(page)
-    }
-  }
-
-  // One page is enough to make room, except in a scrub, which may move several.
-  var is_for_room = @model.is_making_room(), ended = Set<Int>()
-  while @model.disk_writes < @kernel.disk_writes() or not found.is_empty() {
-    expect is_for_room or @model.is_over_limit()
-    index = @model.unsaved.first_where(
-      it => not is_for_room or not moving.has(@model.blocks[it].page)
-    ) else panic("a page was written back to make room for itself")
-    if @model.blocks[index].data is :destroyed(frame) {
-      expect found.pop_front() == frame
-      @model.unsaved.retain(it => it != index)
-      ended.extend(
-        @model.running_users(frame)
-          .map(user => user.task)
-          .filter(task => @model.tasks[task].policy == dies_at_once)
-      )
-      is_for_room = is_for_room and @still_needs_room(ended)
-    } else {
-      @model.save(index)
-      expect (@cached(index) is none) == is_for_room
-      is_for_room = @model.cause is :scrub
-    }
-  }
-
-  expect not @model.is_over_limit()
-}
-
-// Whether anyone has a use for a frame, once making room for it has ended these tasks.
-fn World.still_needs_room(self, ended: Set<Int>) -> Bool {
-  first = @kernel.incidents[@model.victims.size]
-  match @model.cause {
-    :report if first.contents is :anonymous =>
-      @model.running_users(first.frame).any(user => not ended.has(user.task))
-    :touch(task) if first.contents is not :clean_file => {
-      if ended.has(Int(task)) { return false }
-      original = @model.overwritten else return true
-      @model.running_users(original).count(user => not ended.has(user.task)) > 1
-    }
-    else => true
-  }
-}
-
-// Works out who should have suffered for each incident that the model hasn't seen yet.
-fn World.follow_new_incidents(edit self) {
-  @follow_write_backs()
-  for incident in copy @kernel.incidents[@model.victims.size..] {
-    id = @model.victims.size
-    frame = incident.frame
-    @model.victims.push(Map())
-    expect incident.id == IncidentId(id) and @model.damaged.has(frame)
-    expect (incident.decision is :ignore) == @model.retired.has(frame)
-    expect (incident.damage is :destroyed) == @model.destroyed.has(frame)
-    @check_details(incident)
-    if incident.decision is :watch {
-      expect not @model.destroyed.has(frame) and not @model.cache.has(frame)
-    } else {
-      @model.retired.add(frame)
-    }
-
-    if incident.decision is :halt {
-      expect @model.held.has(frame)
-      for task in @model.running() {
-        @model.victims[id][TaskId(task)] = :halted
-        @model.tasks[task].status = :halted(incident.id)
-      }
-    }
-
-    if incident.decision is :signal {
-      expect @model.is_loss(frame)
-      for user in @model.running_users(frame) {
-        @model.victims[id][TaskId(user.task)] = :deferred
-        if @model.tasks[user.task].policy.timing is :immediate {
-          @model.signal(user.task, id)
-          @model.tasks[user.task].signals.push(Signal {
-            incident: incident.id,
-            address: user.address,
-          })
-        }
-      }
-    }
-  }
-}
-
-// A record says how the damage was found, what the frame held, and how many mappings it had.
-fn World.check_details(self, incident: Incident) {
-  if incident.discovery is :allocation | :release {
-    expect incident.contents == :unused and incident.file_page is none and incident.mappings == 0
-    return
-  }
-
-  frame = incident.frame
-  users = @model.running_users(frame)
-  block = @model.cache.get(frame)
-  expect incident.discovery == @model.cause.discovery() or incident.discovery is :write_back
-  expect incident.file_page == block?.page
-  staying = users.count(user => not @is_ended_for_room(user.task, incident))
-  expect incident.mappings == if incident.decision is :watch { 0 } else { staying }
-
-  contents: Contents = if block is some(it) {
-    if it.is_backed { :clean_file } else if it.is_changed { :dirty_file } else { :unbacked_file }
-  } else if @model.held.has(frame) {
-    :kernel
-  } else if not users.is_empty() {
-    :anonymous
-  } else if @model.retired.has(frame) {
-    :retired
-  } else {
-    :unused
-  }
-
-  expect incident.contents == contents
-  expect (incident.decision is :retire)
-    == (contents is :unused or (contents is :anonymous and staying == 0))
-}
-
-// Whether a task was ended by one of the write-backs that made room for an incident's page.
-fn World.is_ended_for_room(self, task: Int, incident: Incident) -> Bool {
-  if incident.decision is :signal | :halt or not @model.is_making_room() { return false }
-  :killed(id) = @kernel.status(TaskId(task)) else return false
-  @kernel.incidents[Int(incident.id) + 1..=Int(id)].all(it => {
-    it.discovery is :write_back | :allocation | :release
-  })
-}
-
 pub fn World.check(edit self) {
   @check_records()
   if not @kernel.is_halted { @check_frames() }
@@ -460,7 +322,7 @@ pub fn World.check(edit self) {
 }
 
 fn World.check_records(edit self) {
-  @follow_new_incidents()
+  catch_up(edit @model, @kernel)
   for id, victims in @model.victims { expect @kernel.incidents[id].victims == victims }
   for number, task in @model.tasks { expect @kernel.status(TaskId(number)) == task.status }
   expect @kernel.usable_frames() == @model.frame_count - @model.retired.size
