@@ -38,8 +38,8 @@ None.
 - A private mapping shows the file's changes, and shares its losses, until the task writes that page.
 - A fork inherits its parent's lost pages, but none of its queued signals. It joins an incident's victims
   only when it touches one of those pages.
-- A page's users are the tasks that have it in their page tables. A task that maps a file's page but
-  hasn't touched it, or hasn't since it was evicted, hears of its loss on a touch, whatever its policy.
+- A task that maps a file's page but hasn't touched it, or hasn't since it was evicted, isn't one of its
+  users. It hears of the page's loss on a touch, whatever its policy.
 - A new policy applies to later losses and touches. It sends no signal for a page that's already lost.
 - A task that catches immediate signals, and finds silent damage by its own touch, gets a signal for each
   address at which its page table has the page. Then it gets one for the address that it touched, if that
